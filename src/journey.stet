@@ -1,0 +1,147 @@
+// One tin's way across the city: a train from the terminus, a cart from the station, and a lift
+// from the lobby. Nothing here reads the tin's address, so nothing can correct a wrong order.
+import ./address { Address, Building, Detail, Part, Station }
+import ./roster { Tin }
+
+pub const ticks_per_second = 10
+
+pub type Stop = terminus | station(Station) | lobby(Station, Building)
+
+pub type Vehicle =
+  | train(Station)
+  | cart(Station, Building)
+  | lift(Address)
+  | train_back(Station)
+  | cart_back(Station, Building)
+
+// A tin has one Place, so it's always at one stop, on one vehicle or delivered.
+pub type Place = at(Stop) | on(Vehicle, ticks_left: Size) | delivered(Address)
+
+// What the player tells a tin to do at a stop.
+pub type Order = toward(Detail) | back
+
+// The part of the address that tins are sorted by at this stop.
+pub fn Stop.part(self) -> Part {
+  match self {
+    :terminus => :station
+    :station(_) => :building
+    :lobby(_, _) => :floor
+  }
+}
+
+pub fn Vehicle.trip_ticks(self) -> Size {
+  match self {
+    :train(_) | :train_back(_) => 3 * ticks_per_second
+    :cart(_, _) | :cart_back(_, _) => 2 * ticks_per_second
+    :lift(_) => ticks_per_second
+  }
+}
+
+pub fn Vehicle.destination(self) -> Place {
+  match self {
+    :train(station) | :cart_back(station, _) => :at(:station(station))
+    :cart(station, building) => :at(:lobby(station, building))
+    :lift(address) => :delivered(address)
+    :train_back(_) => :at(:terminus)
+  }
+}
+
+// The vehicle that carries out an order, or none if no such vehicle leaves from this stop.
+pub fn Stop.vehicle_for(self, order: Order) -> Vehicle? {
+  claim (result is not none) == match order {
+    :toward(detail) => detail.part() == @part()
+    :back => self is not :terminus
+  }
+
+  match (self, order) {
+    (:terminus, :toward(:station(station))) => :train(station)
+    (:station(station), :toward(:building(building))) => :cart(station, building)
+    (:lobby(station, building), :toward(:floor(floor))) =>
+      :lift(Address { station, building, floor })
+    (:station(station), :back) => :train_back(station)
+    (:lobby(station, building), :back) => :cart_back(station, building)
+    else => none
+  }
+}
+
+pub type Journey {
+  pub readonly tin: Tin,
+  pub readonly place: Place = :at(:terminus),
+  pub readonly orders: List<Order> = [],
+}
+  // A tin is only ever where the player's orders have put it.
+  claim obeys(@place, @orders)
+
+// Where the most recent order about this part of the address sent the tin.
+spec fn last_sent(orders: [Order], part: Part) -> Detail? {
+  order = try orders.last()
+  if order is :toward(detail) and detail.part() == part { return detail }
+  last_sent(orders[..orders.size - 1], part)
+}
+
+spec fn was_sent(orders: [Order], detail: Detail) -> Bool {
+  last_sent(orders, detail.part()) == some(detail)
+}
+
+spec fn obeys(place: Place, orders: [Order]) -> Bool {
+  match place {
+    :at(:terminus) => orders.is_empty() or orders.last() == some(:back)
+    :on(:train(station), _) | :at(:station(station)) => was_sent(orders, :station(station))
+    :on(:cart(station, building), _) | :at(:lobby(station, building)) => {
+      was_sent(orders, :station(station)) and was_sent(orders, :building(building))
+    }
+    :on(:lift(door), _) | :delivered(door) => {
+      was_sent(orders, :station(door.station))
+        and was_sent(orders, :building(door.building))
+        and was_sent(orders, :floor(door.floor))
+    }
+    :on(:train_back(station), _) | :on(:cart_back(station, _), _) => {
+      was_sent(orders, :station(station)) and orders.last() == some(:back)
+    }
+  }
+}
+
+pub fn Journey.new(tin: Tin) -> Journey { Journey { tin } }
+
+pub fn Journey.stop(self) -> Stop? {
+  if @place is :at(stop) { stop } else { none }
+}
+
+pub fn Journey.can_obey(self, order: Order) -> Bool {
+  @place is :at(stop) and stop.vehicle_for(order) is not none
+}
+
+// The same tin, with this order written down, is on the vehicle that the order names.
+pub spec fn has_boarded(before: Journey, after: Journey, order: Order) -> Bool {
+  after.tin == before.tin
+    and after.orders == before.orders + [order]
+    and before.place is :at(stop)
+    and after.place is :on(vehicle, ticks_left)
+    and stop.vehicle_for(order) == some(vehicle)
+    and ticks_left == vehicle.trip_ticks()
+}
+
+pub fn Journey.send(edit self, order: Order) {
+  require @can_obey(order)
+  claim has_boarded(old self, self, order)
+
+  vehicle = @stop()?.vehicle_for(order) else panic("the order can be obeyed")
+  @place = :on(vehicle, vehicle.trip_ticks())
+  @orders.push(order)
+}
+
+// A tin on a vehicle is a tick closer, or has got off at the end. Any other tin hasn't moved.
+pub spec fn has_moved_on(before: Journey, after: Journey) -> Bool {
+  after.tin == before.tin and after.orders == before.orders and match before.place {
+    :on(vehicle, ticks_left) if ticks_left > 1 => after.place == :on(vehicle, ticks_left - 1)
+    :on(vehicle, _) => after.place == vehicle.destination()
+    :at(_) | :delivered(_) => after.place == before.place
+  }
+}
+
+pub fn Journey.tick(edit self) {
+  claim has_moved_on(old self, self)
+
+  :on(vehicle, ticks_left) = @place else return
+  @place = if ticks_left > 1 { :on(vehicle, ticks_left - 1) } else { vehicle.destination() }
+}
