@@ -1,0 +1,98 @@
+// A day's rush: all the tins' journeys, the tin in the player's hand, and the time until lunch.
+import random
+import ./journey { Journey, Order, Stop, has_boarded, has_moved_on }
+import ./roster { Roster }
+
+pub type Rush {
+  pub readonly journeys: List<Journey>,
+  // Tins that wait at one stop are picked up by lowest ticket. Tickets are drawn afresh each day,
+  // so that a tin's turn doesn't give away whose it is.
+  tickets: List<u64>,
+  pub readonly in_hand: Size?,
+  pub readonly ticks_left: Size,
+}
+  claim @tickets.size == @journeys.size
+  claim is_fair_pick(@journeys, @in_hand)
+
+// The player holds a tin that's waiting at a stop, and is empty-handed only if none is waiting.
+spec fn is_fair_pick(journeys: [Journey], in_hand: Size?) -> Bool {
+  if in_hand is some(held) {
+    held < journeys.size and journeys[held].place is :at(_)
+  } else {
+    every i in 0..journeys.size { journeys[i].place is not :at(_) }
+  }
+}
+
+// The rush has each of the roster's tins once, with its own mark, and no others.
+pub spec fn Rush.carries(self, roster: Roster) -> Bool {
+  @journeys.size == roster.tins.size
+    and every i in 0..@journeys.size { @journeys[i].tin == roster.tins[i] }
+}
+
+pub fn Rush.new(roster: Roster, ticks: Size, edit rng: random.Rng) -> Rush {
+  claim result.carries(roster)
+  claim every each in result.journeys { each.place == :at(:terminus) and each.orders.is_empty() }
+
+  journeys = roster.tins.map(tin => Journey.new(tin))
+  tickets = List.filled_by(journeys.size, _ => rng.next())
+  Rush { journeys, tickets, in_hand: pick_up(journeys, tickets, none), ticks_left: ticks }
+}
+
+// Chooses the next tin to sort. The player clears the stop that they're at, and then goes to one
+// of those nearest the terminus.
+fn pick_up(journeys: [Journey], tickets: [u64], here: Stop?) -> Size? {
+  require tickets.size == journeys.size
+  claim is_fair_pick(journeys, result)
+
+  var best: (Size, (Bool, Int, u64))? = none
+  for index, each in journeys {
+    :at(stop) = each.place else continue
+    turn = (some(stop) != here, Int(stop.part()), tickets[index])
+    if best is some((_, best_turn)) and best_turn <= turn { continue }
+    best = (index, turn)
+  }
+
+  best.map(((index, _)) => index)
+}
+
+pub fn Rush.held(self) -> read Journey? { @journeys[try @in_hand] }
+
+// Where the player is sorting.
+pub fn Rush.stop(self) -> Stop? { @held()?.stop() }
+
+pub fn Rush.is_over(self) -> Bool {
+  @ticks_left == 0 or @journeys.all(each => each.place is :delivered(_))
+}
+
+// Sends off the tin in hand, and picks up the next.
+pub fn Rush.send(edit self, order: Order) {
+  require @in_hand is some(held) and @journeys[held].can_obey(order)
+
+  // The tin that was in hand does as it's told, and no other tin is touched.
+  claim @journeys.size == old @journeys.size
+  claim every i in 0..@journeys.size {
+    if some(i) == old @in_hand {
+      has_boarded((old @journeys)[i], @journeys[i], order)
+    } else {
+      @journeys[i] == (old @journeys)[i]
+    }
+  }
+
+  index = @in_hand else panic("a tin is in hand")
+  here = @journeys[index].stop()
+  @journeys[index].send(order)
+  @in_hand = pick_up(@journeys, @tickets, here)
+}
+
+pub fn Rush.tick(edit self) {
+  require @ticks_left > 0
+  claim @journeys.size == old @journeys.size
+  claim every i in 0..@journeys.size { has_moved_on((old @journeys)[i], @journeys[i]) }
+
+  // A tin that arrives never takes the place of the one that the player is reading.
+  claim (old @in_hand) is none or @in_hand == old @in_hand
+
+  @ticks_left -= 1
+  for edit each in @journeys { each.tick() }
+  if @in_hand is none { @in_hand = pick_up(@journeys, @tickets, none) }
+}
