@@ -2,6 +2,8 @@
 // screen.
 import random
 import ./city { City }
+import ./journey { Order, Stop, ticks_per_second }
+import ./rush { Rush }
 import ./roster { Customer, Mark, Roster, Tin, is_paintable, max_mark_size }
 
 pub type Newcomers = List<Customer> where it.size > 0
@@ -9,6 +11,8 @@ pub type Newcomers = List<Customer> where it.size > 0
 pub type Phase =
   | marking(Newcomers)  // The first of them is at the door.
   | ready
+  | sorting(Rush)
+  | evening(Rush)
 
 // Why the last key did nothing.
 pub table Refusal | message: Str {
@@ -16,6 +20,8 @@ pub table Refusal | message: Str {
   lid_full        | "There's no more room on the lid."
   lid_blank       | "The lid needs a mark."
   mark_taken      | "That mark is already on a tin that goes somewhere else."
+  not_on_board    | "That number isn't on the board."
+  at_terminus     | "A tin can't go back from the terminus."
 }
 
 pub type Game {
@@ -63,6 +69,64 @@ pub fn Game.finish_mark(edit self) {
   }
 
   @enter(if Newcomers.of(copy newcomers[1..]) is some(rest) { :marking(rest) } else { :ready })
+}
+
+// The time for each tin shrinks through the first week.
+pub fn Game.ticks_allowed(self) -> Size {
+  seconds_per_tin = max(14 - @day, 7)
+  (30 + seconds_per_tin * @roster.tins.size) * ticks_per_second
+}
+
+pub fn Game.start_rush(edit self) {
+  require @phase is :ready
+
+  @enter(:sorting(Rush.new(@roster, @ticks_allowed(), edit @rng)))
+}
+
+pub fn Game.tick(edit self) {
+  if edit @phase is :sorting(current) {
+    current.tick()
+    if current.is_over() { @enter(:evening(current)) }
+  }
+}
+
+// The tin leaves as soon as the digits can mean only one line of the board.
+pub fn Game.type_digit(edit self, digit: u8) {
+  require digit.is_digit()
+
+  stop = @stop() else return
+  @refusal = none
+  @typed.push(digit)
+  could_go_on = @typed.to_int() is some(number) and 0 < number * 10 <= @city.board(stop.part()).size
+  if not could_go_on { @finish_number() }
+}
+
+pub fn Game.finish_number(edit self) {
+  stop = @stop() else return
+  number = @typed.to_int() else return
+  @typed.clear()
+  board = @city.board(stop.part())
+  if board.get(number - 1) is some(detail) {
+    @send(:toward(detail))
+  } else {
+    @refusal = :not_on_board
+  }
+}
+
+pub fn Game.send_back(edit self) {
+  stop = @stop() else return
+  if stop is :terminus { @refusal = :at_terminus } else { @send(:back) }
+}
+
+// Where the player is sorting, or none if there's no tin in hand.
+fn Game.stop(self) -> Stop? {
+  if @phase is :sorting(current) { current.stop() } else { none }
+}
+
+fn Game.send(edit self, order: Order) {
+  if edit @phase is :sorting(current) { current.send(order) }
+  @typed.clear()
+  @refusal = none
 }
 
 fn Game.enter(edit self, take phase: Phase) {

@@ -1,7 +1,7 @@
 // A day's rush: all the tins' journeys, the tin in the player's hand, and the time until lunch.
 import random
-import ./journey { Journey, Order, Stop, has_boarded, has_moved_on }
-import ./roster { Roster }
+import ./journey { Journey, Order, Place, Stop, has_boarded, has_moved_on }
+import ./roster { Mark, Roster }
 
 pub type Rush {
   pub readonly journeys: List<Journey>,
@@ -55,10 +55,15 @@ fn pick_up(journeys: [Journey], tickets: [u64], here: Stop?) -> Size? {
   best.map(((index, _)) => index)
 }
 
-pub fn Rush.held(self) -> read Journey? { @journeys[try @in_hand] }
+// All that the player can see of a tin once it's marked.
+pub data Lid { mark: Mark, place: Place }
+
+fn lid_of(each: Journey) -> Lid { Lid { mark: each.tin.mark, place: each.place } }
+
+pub fn Rush.held(self) -> Lid? { lid_of(@journeys[try @in_hand]) }
 
 // Where the player is sorting.
-pub fn Rush.stop(self) -> Stop? { @held()?.stop() }
+pub fn Rush.stop(self) -> Stop? { @journeys[try @in_hand].stop() }
 
 pub fn Rush.is_over(self) -> Bool {
   @ticks_left == 0 or @journeys.all(each => each.place is :delivered(_))

@@ -3,6 +3,7 @@ import extra/term_ui as ui
 import ./game { Game }
 import ./look
 import ./morning_view
+import ./rush_view
 
 const weekdays = ["Monday", "Tuesday", "Wednesday", "Thursday", "Friday", "Saturday"]
 
@@ -10,7 +11,12 @@ pub fn show(edit game: Game) {
   header(game)
   ui.column(height: :fill, () => match game.phase {
     :marking(newcomers) => morning_view.show(game, newcomers)
-    :ready => ui.label("The tins are at the terminus.")
+    :ready => rush_view.show_ready(game.city, game.roster.tins.size, game.ticks_allowed())
+    :sorting(rush) => {
+      rush_view.show_clock(rush.ticks_left, game.ticks_allowed())
+      rush_view.show_desk(rush.held(), game.city, game.typed)
+    }
+    :evening(_) => ui.label("The rush is over.")
   })
 
   handle_keys(edit game)
@@ -24,7 +30,9 @@ pub fn show(edit game: Game) {
 fn handle_keys(edit game: Game) {
   match game.phase {
     :marking(_) => morning_view.handle_keys(edit game)
-    :ready => {}
+    :ready => if ui.is_pressed(:char(' '), help: "start the rush") { game.start_rush() }
+    :sorting(_) => rush_view.handle_keys(edit game)
+    :evening(_) => {}
   }
 
   if ui.is_pressed(:escape, help: "quit") { ui.quit() }

@@ -1,4 +1,6 @@
 // These tests play the game by its keys, and read its screen.
+import ./address { Detail, Part }
+import ./rush { Rush }
 
 type Player { game: Game, session: ui.Session }
 
@@ -14,6 +16,46 @@ fn Player.press(edit self, keys: Str) -> Text {
 }
 
 fn Player.marks(self) -> Text { @game.roster.tins.map(tin => tin.mark).join(" ") }
+
+fn Player.wait(edit self, time: Duration) -> Text {
+  var screen = ""
+  for _ in 0..time.ms() / 100 {
+    @session.advance(100ms)
+    screen = @press("")
+  }
+
+  screen
+}
+
+// Marks today's new tins with serial numbers, and starts the rush.
+fn Player.start_rush(edit self) -> Text {
+  while @game.phase is :marking(_) { _ = @press("#{@game.roster.tins.size}\r") }
+  @press(" ")
+}
+
+fn Player.rush(self) -> Rush {
+  :sorting(current) = @game.phase else panic("there's no rush")
+  current
+}
+
+// Types the number that the screen shows beside this place.
+fn Player.send_to(edit self, place: Detail) {
+  board = @press("").cut_text("?").1 else panic("there's no board")
+  (before, some(_)) = board.cut_text(" {place.title()} ") else panic("it isn't on the board")
+  number = before.words().last() else panic("it has no number")
+  if @press(number).contains("Another digit") { _ = @press("\r") }
+}
+
+// Sorts to the end of the rush. `choose` gets the tin's position in the roster.
+fn Player.sort_all(edit self, choose: fn(Size, Part) -> Detail) {
+  while @game.phase is :sorting(current) {
+    if current.in_hand is some(index) and current.stop() is some(stop) {
+      @send_to(choose(index, stop.part()))
+    } else {
+      @game.tick()
+    }
+  }
+}
 
 test "each tin is for the address that was on the screen when it was marked" (seed: u64) {
   var player = Player.new(seed)
@@ -48,4 +90,52 @@ test "a mark that's taken stays on the lid, to be changed" {
   expect player.press("KL\rkl\r").contains("already on a tin")
   _ = player.press("2\r")
   expect player.marks() == "KL KL2"
+}
+
+test "tins arrive where the keys sent them, right or wrong" (seed: u64, picks: [(u8, u8, u8); 4]) {
+  var player = Player.new(seed)
+  _ = player.start_rush()
+  city = player.game.city
+  wanted = picks.map(((train, cart, floor)) => {
+    [
+      city.board(:station)[train % 2],
+      city.board(:building)[cart % 2],
+      city.board(:floor)[floor % 3],
+    ]
+  })
+
+  player.sort_all((index, part) => wanted[index][Int(part)])
+  :evening(rush) = player.game.phase else panic("the rush isn't over")
+  for index, journey in rush.journeys {
+    expect journey.place is :delivered(door)
+      and Part.all.map(part => door.detail(part)) == wanted[index]
+  }
+}
+
+test "a key that names no vehicle sends nothing" {
+  var player = Player.new()
+  _ = player.start_rush()
+  expect player.press(each("0", "3", "9")).contains("isn't on the board")
+  expect player.press("b").contains("can't go back")
+  _ = player.press("\r\x7fx ")
+  expect player.rush().journeys.all(journey => journey.place == :at(:terminus))
+}
+
+test "b sends a tin back the way it came" {
+  var player = Player.new()
+  _ = player.start_rush()
+  expect player.press("1111").contains("Catch your breath")
+  _ = player.press("1b\r")  // With no tin in hand, these are dropped.
+  expect player.wait(3s).contains("Which cart?")
+  _ = player.press(each("bbbb", "BBBB"))
+  expect player.wait(3s).contains("Which train?")
+  expect player.rush().journeys.all(journey => journey.orders.size == 2)
+}
+
+test "the clock runs down to the bell" {
+  var player = Player.new()
+  expect player.start_rush().contains("Lunch bell in 1:22")
+  expect player.wait(81s).contains("Lunch bell in 0:01")
+  _ = player.wait(1s)
+  expect player.game.phase is :evening(_)
 }
