@@ -60,6 +60,8 @@ pub data Lid { mark: Mark, place: Place }
 
 fn lid_of(each: Journey) -> Lid { Lid { mark: each.tin.mark, place: each.place } }
 
+pub fn Rush.lids(self) -> List<Lid> { @journeys.map(lid_of) }
+
 pub fn Rush.held(self) -> Lid? { lid_of(@journeys[try @in_hand]) }
 
 // Where the player is sorting.

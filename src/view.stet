@@ -1,8 +1,11 @@
 // The frame around every screen, and which screen gets the keys.
 import extra/term_ui as ui
+import ./city { City }
 import ./game { Game }
 import ./look
+import ./map_view
 import ./morning_view
+import ./rush { Rush }
 import ./rush_view
 
 const weekdays = ["Monday", "Tuesday", "Wednesday", "Thursday", "Friday", "Saturday"]
@@ -14,7 +17,7 @@ pub fn show(edit game: Game) {
     :ready => rush_view.show_ready(game.city, game.roster.tins.size, game.ticks_allowed())
     :sorting(rush) => {
       rush_view.show_clock(rush.ticks_left, game.ticks_allowed())
-      rush_view.show_desk(rush.held(), game.city, game.typed)
+      show_rush(rush, game.city, game.typed)
     }
     :evening(_) => ui.label("The rush is over.")
   })
@@ -25,6 +28,11 @@ pub fn show(edit game: Game) {
   } else {
     ui.key_help()
   }
+}
+
+fn show_rush(rush: Rush, city: City, typed: Str) {
+  rush_view.show_desk(rush.held(), city, typed)
+  map_view.show(rush.lids(), city.board(:station))
 }
 
 fn handle_keys(edit game: Game) {

@@ -1,6 +1,9 @@
 // These tests play the game by its keys, and read its screen.
-import ./address { Detail, Part }
-import ./rush { Rush }
+import random
+import extra/tui { Run }
+import ./address { Address, Detail, Part }
+import ./roster { Mark, Roster }
+import ./samples
 
 type Player { game: Game, session: ui.Session }
 
@@ -138,4 +141,59 @@ test "the clock runs down to the bell" {
   expect player.wait(81s).contains("Lunch bell in 0:01")
   _ = player.wait(1s)
   expect player.game.phase is :evening(_)
+}
+
+test "the map shows a tin on the line of the train that it was put on" {
+  var player = Player.new()
+  _ = player.start_rush()
+  mark = player.rush().held()?.mark else panic("no tin is in hand")
+  station = player.game.city.board(:station)[each(0, 1)]
+  player.send_to(station)
+  expect player.wait(1500ms).contains("═════════{mark}▸═════════ {station.title()}")
+  expect player.wait(1500ms).contains("═ {station.title().pad_end(11)} ▪ ")
+}
+
+test "whatever keys are pressed, the map accounts for every tin" (choices: List<u8>) {
+  var player = Player.new()
+  _ = player.start_rush()
+  for choice in choices.first_items(60) {
+    for _ in 0..choice / 16 { player.game.tick() }
+    if player.game.phase is not :sorting(_) { return }
+    screen = player.press(["1", "2", "3", "0", "b", "\r", "\x7f"][choice % 7])
+    totals = screen.lines().first_where(line => line.contains("Lobbies")) else panic("no map")
+    expect totals.words().filter_map(word => word.to_int()).sum() == 4
+  }
+}
+
+test "the rush looks the same whatever the tins' addresses are" (
+  doors: [Address; 4],
+  choices: List<u8>,
+) {
+  city = Game.new(1).city
+  var rushes = [rush_to(doors), rush_to([doors[3]; 4])]
+  for choice in choices.first_items(30) {
+    for edit current in rushes {
+      if current.stop() is some(stop) { current.send(:toward(city.board(stop.part())[choice % 2])) }
+      for _ in 0..choice % 16 { current.tick() }
+    }
+
+    expect picture(rushes[0], city) == picture(rushes[1], city)
+  }
+}
+
+fn rush_to(doors: [Address]) -> Rush {
+  var tins = Roster.new(), rng = random.new(1)
+  for index, door in doors {
+    tins.add(samples.tin(Mark("{index}"), door.station, door.building, door.floor))
+  }
+
+  Rush.new(tins, 1000, edit rng)
+}
+
+// The desk and the map, with their colours.
+fn picture(current: Rush, city: City) -> List<List<Run>> {
+  var session = ui.Session.new((80, 24))
+  session
+    .render((edit provider) => with ui.View = edit provider { show_rush(current, city, "") })
+    .runs()
 }
