@@ -3,8 +3,9 @@
 import random
 import ./city { City }
 import ./journey { Order, Stop, ticks_per_second }
-import ./rush { Rush }
+import ./report { Report }
 import ./roster { Customer, Mark, Roster, Tin, is_paintable, max_mark_size }
+import ./rush { Rush }
 
 pub type Newcomers = List<Customer> where it.size > 0
 
@@ -12,7 +13,7 @@ pub type Phase =
   | marking(Newcomers)  // The first of them is at the door.
   | ready
   | sorting(Rush)
-  | evening(Rush)
+  | evening(Report)
 
 // Why the last key did nothing.
 pub table Refusal | message: Str {
@@ -86,7 +87,7 @@ pub fn Game.start_rush(edit self) {
 pub fn Game.tick(edit self) {
   if edit @phase is :sorting(current) {
     current.tick()
-    if current.is_over() { @enter(:evening(current)) }
+    if current.is_over() { @enter(:evening(Report.new(current.journeys))) }
   }
 }
 

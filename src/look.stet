@@ -6,6 +6,7 @@ import ./roster { max_mark_size }
 
 pub const faint = Style { dim: true }
 pub const strong = Style { bold: true }
+pub const heading = Style { bold: true, underline: true }
 pub const bad = Style { color: :red, bold: true }
 pub const paint = Style { color: :yellow, bold: true, reverse: true }
 

@@ -1,6 +1,7 @@
 // The frame around every screen, and which screen gets the keys.
 import extra/term_ui as ui
 import ./city { City }
+import ./evening_view
 import ./game { Game }
 import ./look
 import ./map_view
@@ -19,7 +20,7 @@ pub fn show(edit game: Game) {
       rush_view.show_clock(rush.ticks_left, game.ticks_allowed())
       show_rush(rush, game.city, game.typed)
     }
-    :evening(_) => ui.label("The rush is over.")
+    :evening(report) => evening_view.show(report)
   })
 
   handle_keys(edit game)

@@ -49,9 +49,11 @@ fn Player.send_to(edit self, place: Detail) {
   if @press(number).contains("Another digit") { _ = @press("\r") }
 }
 
-// Sorts to the end of the rush. `choose` gets the tin's position in the roster.
+// Sorts until the last tin is in a lift. `choose` gets the tin's position in the roster.
 fn Player.sort_all(edit self, choose: fn(Size, Part) -> Detail) {
-  while @game.phase is :sorting(current) {
+  loop {
+    current = @rush()
+    if current.journeys.all(journey => journey.place is :delivered(_) | :on(:lift(_), _)) { return }
     if current.in_hand is some(index) and current.stop() is some(stop) {
       @send_to(choose(index, stop.part()))
     } else {
@@ -59,6 +61,8 @@ fn Player.sort_all(edit self, choose: fn(Size, Part) -> Detail) {
     }
   }
 }
+
+fn Player.addresses(self) -> List<Address> { @game.roster.tins.map(tin => tin.customer.address) }
 
 test "each tin is for the address that was on the screen when it was marked" (seed: u64) {
   var player = Player.new(seed)
@@ -95,7 +99,7 @@ test "a mark that's taken stays on the lid, to be changed" {
   expect player.marks() == "KL KL2"
 }
 
-test "tins arrive where the keys sent them, right or wrong" (seed: u64, picks: [(u8, u8, u8); 4]) {
+test "tins go where the keys send them, right or wrong" (seed: u64, picks: [(u8, u8, u8); 4]) {
   var player = Player.new(seed)
   _ = player.start_rush()
   city = player.game.city
@@ -108,9 +112,8 @@ test "tins arrive where the keys sent them, right or wrong" (seed: u64, picks: [
   })
 
   player.sort_all((index, part) => wanted[index][Int(part)])
-  :evening(rush) = player.game.phase else panic("the rush isn't over")
-  for index, journey in rush.journeys {
-    expect journey.place is :delivered(door)
+  for index, journey in player.rush().journeys {
+    expect journey.place is :delivered(door) | :on(:lift(door), _)
       and Part.all.map(part => door.detail(part)) == wanted[index]
   }
 }
@@ -139,8 +142,7 @@ test "the clock runs down to the bell" {
   var player = Player.new()
   expect player.start_rush().contains("Lunch bell in 1:22")
   expect player.wait(81s).contains("Lunch bell in 0:01")
-  _ = player.wait(1s)
-  expect player.game.phase is :evening(_)
+  expect player.wait(1s).contains("Still out at the bell: #0  #1  #2  #3")
 }
 
 test "the map shows a tin on the line of the train that it was put on" {
@@ -196,4 +198,19 @@ fn picture(current: Rush, city: City) -> List<List<Run>> {
   session
     .render((edit provider) => with ui.View = edit provider { show_rush(current, city, "") })
     .runs()
+}
+
+test "the evening report names the mark that was misread" {
+  var player = Player.new()
+  _ = player.start_rush()
+  doors = player.addresses()
+  wrong = doors.find_where(door => door.station != doors[0].station) else panic("one station")
+  player.sort_all(
+    (index, part) => doors[if index == 0 and part is :station { wrong } else { index }].detail(part)
+  )
+  screen = player.wait(1s)
+  expect screen.contains("Fed 3   Wrong door 1   Late 0")
+  expect screen.contains(
+    "#0 with #{wrong}      sent to {doors[wrong].station.title}, not {doors[0].station.title}"
+  )
 }

@@ -1,0 +1,69 @@
+// The evening's account of a rush: who was fed, and which marks the player confused.
+import ./address { Detail }
+import ./journey { Journey }
+import ./roster { Mark }
+
+pub type Outcome = fed | wrong_door | late
+
+// A tin that was sent somewhere other than its address says.
+pub data Confusion {
+  mark: Mark,
+  sent: Detail,
+  wanted: Detail,
+  // The most similar mark that does belong where this one was sent.
+  lookalike: Mark?,
+  outcome: Outcome,
+}
+
+pub data Report { fed: Size, wrong_door: Size, late: List<Mark>, confusions: List<Confusion> }
+
+pub fn Report.new(journeys: [Journey]) -> Report {
+  claim result.fed == journeys.count(each => each.place == :delivered(each.tin.customer.address))
+  claim result.fed + result.wrong_door + result.late.size == journeys.size
+
+  Report {
+    fed: journeys.count(each => outcome(each) is :fed),
+    wrong_door: journeys.count(each => outcome(each) is :wrong_door),
+    late: journeys.filter(each => outcome(each) is :late).map(each => each.tin.mark),
+    confusions: journeys.flat_map(each => confusions(each, journeys)),
+  }
+}
+
+fn outcome(journey: Journey) -> Outcome {
+  :delivered(door) = journey.place else return :late
+  if door == journey.tin.customer.address { :fed } else { :wrong_door }
+}
+
+fn confusions(journey: Journey, all: [Journey]) -> List<Confusion> {
+  mark = journey.tin.mark
+  journey.orders.filter_map(order => {
+    :toward(sent) = order else return none
+    wanted = journey.tin.customer.address.detail(sent.part())
+    if sent == wanted { return none }
+    some(Confusion {
+      mark,
+      sent,
+      wanted,
+      lookalike: lookalike(mark, sent, all),
+      outcome: outcome(journey),
+    })
+  })
+}
+
+fn lookalike(mark: Mark, sent: Detail, journeys: [Journey]) -> Mark? {
+  belonging = journeys.filter(each => each.tin.customer.address.detail(sent.part()) == sent)
+  nearest = try belonging.max_by(each => likeness(mark, each.tin.mark))
+  if likeness(mark, nearest.tin.mark) > 0 { nearest.tin.mark } else { none }
+}
+
+// A character that both marks have counts double if it's in the same position.
+fn likeness(a: Mark, b: Mark) -> Int {
+  var total = 0
+  for index, byte in a.bytes {
+    if b.has(byte) {
+      total += if b.get(index) == some(byte) { 2 } else { 1 }
+    }
+  }
+
+  total
+}
