@@ -1,0 +1,114 @@
+// Works out the player's code from their marks, to say how much of an address it captures.
+import ./address { Detail, Part }
+import ./pattern { Pattern, Shape, patterns_in }
+import ./roster { Mark, Tin }
+
+pub data Clue { pattern: Pattern, meaning: Detail }
+
+// How to read one part of the address from a mark. The first clue that matches decides, so a code
+// can have exceptions: KP is Kesarpur, and any other K is Kesarwadi.
+pub type Codebook {
+  pub readonly part: Part,
+  pub readonly tins: List<Tin>,
+  pub readonly clues: List<Clue> = [],
+}
+  // Following the clues never sends a tin the wrong way.
+  claim every tin in @tins { not misreads(@clues, tin, @part) }
+
+fn decode(clues: [Clue], mark: Str) -> Detail? {
+  clues.first_where(clue => clue.pattern.matches(mark))?.meaning
+}
+
+fn misreads(clues: [Clue], tin: Tin, part: Part) -> Bool {
+  decode(clues, tin.mark) is some(meaning) and meaning != tin.customer.address.detail(part)
+}
+
+pub fn Codebook.new(tins: [Tin], part: Part) -> Codebook {
+  var book = Codebook { part, tins }, guesses = ranked_guesses(tins, part)
+
+  // A guess that was turned down may fit once its exception is known, so each round starts over.
+  while guesses.first_where(guess => book.learn(guess)) is some(learned) {
+    place = learned.meaning
+    guesses.retain(guess => guess.meaning != place)
+  }
+
+  book
+}
+
+// Adds the clue, unless it would mislead.
+fn Codebook.learn(edit self, clue: Clue) -> Bool {
+  clues = @clues + [clue]
+  if @tins.any(tin => misreads(clues, tin, @part)) { return false }
+  @clues = clues
+  true
+}
+
+// The number of tins whose marks give this part of their address.
+pub fn Codebook.captured(self) -> Size {
+  claim result
+    == @tins.count(tin => decode(@clues, tin.mark) == some(tin.customer.address.detail(@part)))
+
+  @tins.count(tin => decode(@clues, tin.mark) is not none)
+}
+
+// The marks that no clue explains.
+pub fn Codebook.unread(self) -> List<Mark> {
+  @tins.map(tin => tin.mark).filter(mark => decode(@clues, mark) is none)
+}
+
+// A pattern that's on most of the marks for one place.
+type Guess {
+  clue: Clue,
+  marks: Size,         // how many different marks the place has
+  hits: Size,          // how many of those have the pattern
+  is_exclusive: Bool,  // whether no mark for another place has it
+}
+
+// The clues that are worth trying, best first.
+fn ranked_guesses(tins: [Tin], part: Part) -> List<Clue> {
+  var marks_by_place = Map<Detail, List<Mark>>()
+  for tin in tins {
+    marks_by_place.get_or_insert(tin.customer.address.detail(part), []).push_unique(tin.mark)
+  }
+
+  var guesses = List<Guess>()
+  for place, marks in marks_by_place { guesses.append(guesses_for(place, marks, tins)) }
+
+  // Anything at all fits a place with a single mark, so that needs the player's habits to back it.
+  habits = habitual_shapes(guesses, marks_by_place.count((_, marks) => marks.size > 1))
+  guesses.retain(guess => guess.marks > 1 or habits.has(guess.clue.pattern.shape()))
+  guesses.sort_by(guess => {
+    (
+      -100 * guess.hits / guess.marks,
+      not guess.is_exclusive,
+      not habits.has(guess.clue.pattern.shape()),
+    )
+  })
+
+  guesses.map(guess => guess.clue)
+}
+
+fn guesses_for(place: Detail, marks: [Mark], tins: [Tin]) -> List<Guess> {
+  var counts = Map<Pattern, Int>()
+  for found in marks.flat_map(patterns_in) { counts.increment(found) }
+  counts.retain((_, hits) => hits * 2 > marks.size)
+
+  elsewhere = tins.filter(tin => tin.customer.address.detail(place.part()) != place)
+  counts.map((found, hits) => Guess {
+    clue: Clue { pattern: found, meaning: place },
+    marks: marks.size,
+    hits,
+    is_exclusive: not elsewhere.any(tin => found.matches(tin.mark)),
+  })
+}
+
+// The shapes of pattern that pick out most of the places that have several marks.
+fn habitual_shapes(guesses: [Guess], places: Size) -> List<Shape> {
+  var counts = Map<Shape, Int>()
+  for guess in guesses {
+    if guess.marks > 1 and guess.is_exclusive { counts.increment(guess.clue.pattern.shape()) }
+  }
+
+  counts.retain((shape, count) => shape.spot is not :anywhere and count * 2 > places)
+  counts.keys()
+}

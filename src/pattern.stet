@@ -1,0 +1,64 @@
+// Things that several marks can have in common, such as starting with K.
+import ./roster { Mark }
+
+pub type Spot =
+  | number  // all of the mark's digits, which tells 2 from 12
+  | from_start(skipped: Size)
+  | from_end(skipped: Size)
+  | anywhere
+
+pub data Pattern { spot: Spot, text: Text }
+
+// Where a pattern looks, apart from what it looks for. A number can have any size.
+pub data Shape { spot: Spot, size: Size? }
+
+pub fn Pattern.shape(self) -> Shape {
+  Shape { spot: @spot, size: if @spot is :number { none } else { @text.size } }
+}
+
+pub fn Pattern.matches(self, mark: Str) -> Bool {
+  match @spot {
+    :number => digits(mark) == @text
+    :from_start(skipped) => skipped <= mark.size and mark.bytes[skipped..].starts_with(@text)
+    :from_end(skipped) =>
+      skipped <= mark.size and mark.bytes[..mark.size - skipped].ends_with(@text)
+    :anywhere => mark.contains(@text)
+  }
+}
+
+// A dot stands for any one character, and an ellipsis for any number of them.
+pub fn Pattern.title(self) -> Text {
+  match @spot {
+    :number => @text
+    :from_start(skipped) => "{"·".repeat(skipped)}{@text}…"
+    :from_end(skipped) => "…{@text}{"·".repeat(skipped)}"
+    :anywhere => "…{@text}…"
+  }
+}
+
+// The patterns in a mark, starting with those that a person is likeliest to have meant.
+pub fn patterns_in(mark: Mark) -> List<Pattern> {
+  var found = List<Pattern>()
+  if not digits(mark).is_empty() { found.push(Pattern { spot: :number, text: digits(mark) }) }
+
+  var pieces = List<(Size, Size)>()
+  for start in 0..mark.size {
+    for end in start + 1..=mark.size { pieces.push((start, end)) }
+  }
+
+  for (start, end) in pieces {
+    found.push(Pattern { spot: :from_start(start), text: mark[start..end] })
+  }
+
+  for (start, end) in pieces {
+    found.push(Pattern { spot: :from_end(mark.size - end), text: mark[start..end] })
+  }
+
+  for (start, end) in pieces {
+    found.push_unique(Pattern { spot: :anywhere, text: mark[start..end] })
+  }
+
+  found
+}
+
+fn digits(mark: Str) -> Text { mark.bytes.filter(byte => byte.is_digit()).utf8_lossy() }
