@@ -1,6 +1,6 @@
 // The colours and pictures that the screens share.
 import extra/term_ui as ui
-import extra/tui { Style }
+import extra/tui { Run, Style }
 import ./address { Part }
 import ./roster { max_mark_size }
 
@@ -16,6 +16,19 @@ pub table part_style(part: Part) -> Style {
   :building => Style { color: :green, bold: true }
   :floor    => Style { color: :magenta, bold: true }
 }
+
+pub const entry_indent = 12
+
+// A name, with text beside it that wraps.
+pub fn entry(name: Str, runs: List<Run>) {
+  ui.row(height: :fit, () => {
+    ui.label(name, style: faint, width: :fixed(entry_indent))
+    ui.styled_text(runs, width: :fill)
+  })
+}
+
+// Keeps these words on one line.
+pub fn unbroken(words: Str) -> Text { words.replace(" ", "\u{a0}") }
 
 const tin_picture = [
   "    ╭───────╮    ",

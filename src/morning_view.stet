@@ -22,11 +22,11 @@ pub fn show(game: Game, newcomers: Newcomers) {
   ui.panel("Your round", height: :fill, padding: (1, 0), () => {
     places(game.city, :station)
     places(game.city, :building)
-    entry("Floors", [Run { text: "1 to {game.city.top_floor}" }])
+    look.entry("Floors", [Run { text: "1 to {game.city.top_floor}" }])
     if not game.roster.tins.is_empty() {
       ui.label("")
       marks = game.roster.tins.map(tin => tin.mark).sorted()
-      entry("Your marks", [Run { text: marks.join("  "), style: look.strong }])
+      look.entry("Your marks", [Run { text: marks.join("  "), style: look.strong }])
     }
   })
 }
@@ -53,7 +53,7 @@ fn address_card(customer: Customer, others: Int) {
     ui.label("Lunch for {customer.name}", style: look.strong)
     ui.label("")
     for part in Part.all {
-      entry(part.title, [
+      look.entry(part.title, [
         Run { text: customer.address.detail(part).title(), style: look.part_style(part) },
       ])
     }
@@ -69,18 +69,11 @@ fn places(city: City, part: Part) {
   for place in city.board(part).sorted_by(detail => detail.title()) {
     if not runs.is_empty() { runs.push(Run { text: ", " }) }
     if city.opened.has(place) {
-      runs.push(Run { text: "{place.title()} (new)", style: look.part_style(part) })
+      runs.push(Run { text: look.unbroken("{place.title()} (new)"), style: look.part_style(part) })
     } else {
-      runs.push(Run { text: place.title() })
+      runs.push(Run { text: look.unbroken(place.title()) })
     }
   }
 
-  entry("{part.title}s", runs)
-}
-
-fn entry(name: Str, runs: List<Run>) {
-  ui.row(height: :fit, () => {
-    ui.label(name, style: look.faint, width: :fixed(12))
-    ui.styled_text(runs, width: :fill)
-  })
+  look.entry("{part.title}s", runs)
 }

@@ -1,5 +1,7 @@
-// The evening's account of a rush: who was fed, and which marks the player confused.
-import ./address { Detail }
+// The evening's account of a rush: who was fed, which marks the player confused, and what their
+// code captures.
+import ./address { Detail, Part }
+import ./codebook { Codebook }
 import ./journey { Journey }
 import ./roster { Mark }
 
@@ -15,17 +17,25 @@ pub data Confusion {
   outcome: Outcome,
 }
 
-pub data Report { fed: Size, wrong_door: Size, late: List<Mark>, confusions: List<Confusion> }
+pub data Report {
+  fed: Size,
+  wrong_door: Size,
+  late: List<Mark>,
+  confusions: List<Confusion>,
+  codebooks: List<Codebook>,
+}
 
 pub fn Report.new(journeys: [Journey]) -> Report {
   claim result.fed == journeys.count(each => each.place == :delivered(each.tin.customer.address))
   claim result.fed + result.wrong_door + result.late.size == journeys.size
 
+  tins = journeys.map(each => each.tin)
   Report {
     fed: journeys.count(each => outcome(each) is :fed),
     wrong_door: journeys.count(each => outcome(each) is :wrong_door),
     late: journeys.filter(each => outcome(each) is :late).map(each => each.tin.mark),
     confusions: journeys.flat_map(each => confusions(each, journeys)),
+    codebooks: Part.all.map(part => Codebook.new(tins, part)),
   }
 }
 

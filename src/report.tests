@@ -65,5 +65,5 @@ test "a mistake that's put right is reported, and the lunch still counts" {
 
 test "a tin that's only slow is late, and not confused" {
   report = Report.new([travel(asha, orders_to(:kesarwadi, :lotus_mills, 3)[..each(0..3)])])
-  expect report == Report { fed: 0, wrong_door: 0, late: ["KL3"], confusions: [] }
+  expect report == Report { ..report, fed: 0, wrong_door: 0, late: ["KL3"], confusions: [] }
 }

@@ -64,6 +64,13 @@ fn Player.sort_all(edit self, choose: fn(Size, Part) -> Detail) {
 
 fn Player.addresses(self) -> List<Address> { @game.roster.tins.map(tin => tin.customer.address) }
 
+// Returns the evening's screen.
+fn Player.sort_correctly(edit self) -> Text {
+  doors = @addresses()
+  @sort_all((index, part) => doors[index].detail(part))
+  @wait(1s)
+}
+
 test "each tin is for the address that was on the screen when it was marked" (seed: u64) {
   var player = Player.new(seed)
   for index in 0..4 {
@@ -213,4 +220,21 @@ test "the evening report names the mark that was misread" {
   expect screen.contains(
     "#0 with #{wrong}      sent to {doors[wrong].station.title}, not {doors[0].station.title}"
   )
+}
+
+test "the evening report shows which parts of an address the marks capture" {
+  var player = Player.new()
+  for tail in ["!", "@", "#", "$"] {
+    :marking(newcomers) = player.game.phase else panic("nobody is at the door")
+    _ = player.press("{newcomers[0].address.station.title[..1]}{tail}\r")
+  }
+
+  _ = player.start_rush()
+  screen = player.sort_correctly()
+  bars = screen.lines().filter(line => line.contains(" of 4 tins"))
+  expect bars[0].contains("Station") and bars[0].contains("4 of 4")
+  expect bars[1].contains("Building") and bars[1].contains("0 of 4")
+  expect bars[2].contains("Floor") and bars[2].contains("0 of 4")
+  expect screen.contains(look.unbroken("T… Tarapada"))
+    and screen.contains("No tin took a wrong turn")
 }
