@@ -1,32 +1,50 @@
 // The evening report's screen.
 import extra/term_ui as ui
-import extra/tui { Run }
+import extra/tui { Run, Style }
 import ./codebook { Codebook }
 import ./look
 import ./report { Confusion, Outcome, Report }
+import ./week { Tally, weekdays }
 
 pub fn show(report: Report) {
-  ui.panel("Evening report", height: :fill, padding: (1, 0), () => ui.scroll("report", () => {
-    ui.label(
-      "Fed {report.fed}   Wrong door {report.wrong_door}   Late {report.late.size}",
-      style: look.strong,
-    )
-    if not report.late.is_empty() { ui.text("Still out at the bell: {report.late.join("  ")}") }
+  ui.panel(
+    "Evening report (↑ and ↓ scroll)",
+    height: :fill,
+    padding: (1, 0),
+    () => ui.scroll("report", () => {
+      ui.label(
+        "Fed {report.fed}   Wrong door {report.wrong_door}   Late {report.late.size}",
+        style: look.strong,
+      )
+      if not report.late.is_empty() { ui.text("Still out at the bell: {report.late.join("  ")}") }
 
-    heading("What your marks capture")
-    for book in report.codebooks { capture_bar(book) }
+      heading("What your marks capture")
+      for book in report.codebooks {
+        score_bar(book.part.title, book.captured(), book.tins.size, look.part_style(book.part))
+      }
 
-    heading("Marks you confused")
-    if report.confusions.is_empty() { ui.label("None. No tin took a wrong turn.") }
-    for slip in report.confusions { confusion(slip) }
+      heading("Marks you confused")
+      if report.confusions.is_empty() { ui.label("None. No tin took a wrong turn.") }
+      for slip in report.confusions { confusion(slip) }
 
-    heading("Your code, as another carrier would read it")
-    for book in report.codebooks { clues(book) }
-    ui.label(
-      "The first match wins. · is any character, and … is any run of them.",
-      style: look.faint,
-    )
-  }))
+      heading("Your code, as another carrier would read it")
+      for book in report.codebooks { clues(book) }
+      ui.label(
+        "The first match wins. · is any character, and … is any run of them.",
+        style: look.faint,
+      )
+    }),
+  )
+}
+
+pub fn show_payday(tallies: [Tally]) {
+  total = Tally.total(tallies)
+  ui.panel("Payday", height: :fill, gap: 1, padding: (3, 1), () => {
+    for index, day in tallies { score_bar(weekdays[index], day.fed, day.tins, look.brass) }
+    ui.label("You fed {total.fed} of {total.tins}, and earned Rs {total.rupees().with_commas()}.")
+    ui.label(total.reputation(), style: look.strong)
+    ui.label("Your customers and their marks will all be back on Monday.", style: look.faint)
+  })
 }
 
 fn heading(title: Str) {
@@ -34,16 +52,11 @@ fn heading(title: Str) {
   ui.label(title, style: look.heading)
 }
 
-fn capture_bar(book: Codebook) {
+fn score_bar(name: Str, score: Size, tins: Size, style: Style) {
   ui.row(gap: 1, () => {
-    ui.label(book.part.title, width: :fixed(look.entry_indent - 1))
-    ui.progress_bar(
-      book.captured(),
-      book.tins.size,
-      style: look.part_style(book.part),
-      width: :fixed(40),
-    )
-    ui.label("{book.captured()} of {book.tins.size} tins")
+    ui.label(name, width: :fixed(look.entry_indent - 1))
+    ui.progress_bar(score, tins, style: style, width: :fixed(40))
+    ui.label("{score} of {tins} tins")
   })
 }
 

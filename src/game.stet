@@ -6,6 +6,7 @@ import ./journey { Order, Stop, ticks_per_second }
 import ./report { Report }
 import ./roster { Customer, Mark, Roster, Tin, is_paintable, max_mark_size }
 import ./rush { Rush }
+import ./week { Tally, weekdays }
 
 pub type Newcomers = List<Customer> where it.size > 0
 
@@ -14,6 +15,7 @@ pub type Phase =
   | ready
   | sorting(Rush)
   | evening(Report)
+  | payday
 
 // Why the last key did nothing.
 pub table Refusal | message: Str {
@@ -31,6 +33,8 @@ pub type Game {
   pub readonly roster: Roster,
   pub readonly day: Size,
   pub readonly phase: Phase,
+  // One for each of this week's days that's over.
+  pub readonly tallies: List<Tally> = [],
   // What has been typed and not yet acted on.
   pub readonly typed: Text = "",
   pub readonly refusal: Refusal? = none,
@@ -117,6 +121,25 @@ pub fn Game.finish_number(edit self) {
 pub fn Game.send_back(edit self) {
   stop = @stop() else return
   if stop is :terminus { @refusal = :at_terminus } else { @send(:back) }
+}
+
+pub fn Game.end_day(edit self) {
+  :evening(summary) = @phase else panic("a day ends in the evening")
+  @tallies.push(Tally { fed: summary.fed, tins: @roster.tins.size })
+  if @tallies.size == weekdays.size { @enter(:payday) } else { @next_morning() }
+}
+
+pub fn Game.start_week(edit self) {
+  require @phase is :payday
+
+  @tallies.clear()
+  @next_morning()
+}
+
+fn Game.next_morning(edit self) {
+  @day += 1
+  newcomers = Newcomers(@city.next_morning(edit @rng))
+  @enter(:marking(newcomers))
 }
 
 // Where the player is sorting, or none if there's no tin in hand.

@@ -65,7 +65,7 @@ fn draw_line(edit frame: Frame, row: Int, station: Station, lids: [Lid]) {
   for leg in [Leg.station, Leg.lobby, Leg.lift, Leg.door] {
     count = lids.count(lid => locate(lid.place).0 == leg)
     stack = if count <= leg.width { "▪".repeat(count) } else { "▪{count}" }
-    frame.put(leg.column, row, stack, Style { color: :yellow })
+    frame.put(leg.column, row, stack, look.brass)
   }
 
   for lid in lids {

@@ -8,8 +8,7 @@ import ./map_view
 import ./morning_view
 import ./rush { Rush }
 import ./rush_view
-
-const weekdays = ["Monday", "Tuesday", "Wednesday", "Thursday", "Friday", "Saturday"]
+import ./week { weekdays }
 
 pub fn show(edit game: Game) {
   header(game)
@@ -21,6 +20,7 @@ pub fn show(edit game: Game) {
       show_rush(rush, game.city, game.typed)
     }
     :evening(report) => evening_view.show(report)
+    :payday => evening_view.show_payday(game.tallies)
   })
 
   handle_keys(edit game)
@@ -41,7 +41,8 @@ fn handle_keys(edit game: Game) {
     :marking(_) => morning_view.handle_keys(edit game)
     :ready => if ui.is_pressed(:char(' '), help: "start the rush") { game.start_rush() }
     :sorting(_) => rush_view.handle_keys(edit game)
-    :evening(_) => {}
+    :evening(_) => if ui.is_pressed(:char(' '), help: "end the day") { game.end_day() }
+    :payday => if ui.is_pressed(:char(' '), help: "work another week") { game.start_week() }
   }
 
   if ui.is_pressed(:escape, help: "quit") { ui.quit() }

@@ -71,6 +71,15 @@ fn Player.sort_correctly(edit self) -> Text {
   @wait(1s)
 }
 
+// Lets the lunch bell ring on this many days, with nothing sorted.
+fn Player.idle_days(edit self, days: Int) {
+  for _ in 0..days {
+    _ = @start_rush()
+    while @game.phase is :sorting(_) { @game.tick() }
+    _ = @press(" ")
+  }
+}
+
 test "each tin is for the address that was on the screen when it was marked" (seed: u64) {
   var player = Player.new(seed)
   for index in 0..4 {
@@ -237,4 +246,43 @@ test "the evening report shows which parts of an address the marks capture" {
   expect bars[2].contains("Floor") and bars[2].contains("0 of 4")
   expect screen.contains(look.unbroken("T… Tarapada"))
     and screen.contains("No tin took a wrong turn")
+}
+
+test "a perfect week is paid in full, and the next one counts afresh with the same tins" {
+  var player = Player.new()
+  for day in 1..=6 {
+    expect player.start_rush().contains("{weekdays[day - 1]}, week 1")
+    expect player.sort_correctly().contains("Fed {4 * day}   Wrong door 0   Late 0")
+    _ = player.press(" ")
+  }
+
+  expect player.press("").contains("You fed 84 of 84, and earned Rs 4,200.")
+  tins = player.game.roster.tins
+  expect player.press(" ").contains("Monday, week 2")
+  player.idle_days(6)
+  expect player.press("").contains("You fed 0 of 228") and player.game.roster.tins[..24] == tins
+}
+
+test "once there's a tenth floor, a 1 waits for another digit or Enter" {
+  var player = Player.new()
+  player.idle_days(3)
+  _ = player.start_rush()
+  for _ in 0..2 {
+    _ = player.press("1".repeat(16))
+    _ = player.wait(3s)
+  }
+
+  held = player.rush().in_hand else panic("no tin is in hand")
+  expect player.press("1").contains("Another digit") and player.rush().in_hand == some(held)
+  (keys, floor) = each(("\r", 1), ("0", 10), ("2", 12), ("\x7f2", 2), ("35", 5))
+  _ = player.press(keys)
+  expect player.rush().journeys[held].place is :on(:lift(door), _) and door.floor == floor
+  expect player.rush().journeys.count(journey => journey.place is :on(_, _)) == 1
+}
+
+test "keys meant for the rush don't dismiss the report when the bell rings" {
+  var player = Player.new()
+  _ = player.start_rush()
+  while player.game.phase is :sorting(_) { player.game.tick() }
+  expect player.press("12b\r\x7f").contains("Evening report")
 }
