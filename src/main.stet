@@ -6,8 +6,7 @@ import io
 import screen_io { ScreenIo }
 import terminal
 import extra/term_ui as ui
-import ./game { Game }
-import ./view
+import ./app { App }
 
 // Marks on the Lunch Tin: invent your own delivery codes, then sort the lunch rush by them.
 data Options {
@@ -20,11 +19,11 @@ Options is cli.Cli { seed as "--seed N" }
 const time_to_stop = 5s
 
 // Takes over the terminal, runs the view until it ends, and then puts the terminal back.
-fn run_on_screen(edit game: Game) -> ui.Ending {
+fn run_on_screen(edit app: App) -> ui.Ending {
   options = ui.Options { uses_mouse: false, uses_alt: false }
   (ending, received) = terminal.full_screen(time_to_stop, screen => with ScreenIo = screen.io() {
-    ui.run(edit game, options, (edit draft, edit provider) => with ui.View = edit provider {
-      view.show(edit draft)
+    ui.run(edit app, options, (edit draft, edit provider) => with ui.View = edit provider {
+      draft.show()
     })
   })
 
@@ -35,8 +34,8 @@ fn run_on_screen(edit game: Game) -> ui.Ending {
 
 fn main() -> u8 {
   options = cli.read<Options>("lunchtin") catch e { return cli.report(e) }
-  var game = Game.new(options.seed else u64(Random.below(Int.max_value())))
-  ending = run_on_screen(edit game) catch e {
+  var app = App.new(options.seed else u64(Random.below(Int.max_value())))
+  ending = run_on_screen(edit app) catch e {
     return io.report(1, "lunchtin: can't use the terminal: {e}")
   }
 

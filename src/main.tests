@@ -10,13 +10,13 @@ with Env = FakeEnv.new(),
   Stdout, Console = FakeStdout.new(),
   Terminal = FakeTerminal.new()
 
-test "Esc quits, and the terminal is put back" {
-  // If the Esc were lost, the program would rightly keep running.
+test "q quits, and the terminal is put back" {
+  // If the q were lost, the program would rightly keep running.
   run_as_written()
-  Stdin.after(1s, "+")
-  Stdin.after(2s, "\x1b")
+  Stdin.after(1s, " ")
+  Stdin.after(2s, "\x1bq")
   expect main() == 0 and Terminal.mode is :normal
-  expect Stdout.out.contains("LUNCH TIN")
+  expect Stdout.out.contains("Monday")
 }
 
 test "Ctrl-C isn't a success" {

@@ -2,7 +2,6 @@
 import extra/term_ui as ui
 import extra/tui { Run }
 import ./address { Part }
-import ./city { City }
 import ./game { Game, Newcomers }
 import ./look
 import ./roster { Customer, max_mark_size }
@@ -20,8 +19,8 @@ pub fn show(game: Game, newcomers: Newcomers) {
   })
 
   ui.panel("Your round", height: :fill, padding: (1, 0), () => {
-    places(game.city, :station)
-    places(game.city, :building)
+    places(game, :station)
+    places(game, :building)
     look.entry("Floors", [Run { text: "1 to {game.city.top_floor}" }])
     if not game.roster.tins.is_empty() {
       ui.label("")
@@ -63,12 +62,12 @@ fn address_card(customer: Customer, others: Int) {
   })
 }
 
-// These are in alphabetical order, since the board's order would give away today's numbers.
-fn places(city: City, part: Part) {
+// These are in alphabetical order, which puts names that are alike side by side.
+fn places(game: Game, part: Part) {
   var runs = List<Run>()
-  for place in city.board(part).sorted_by(detail => detail.title()) {
+  for place in game.city.board(part).sorted_by(detail => detail.title()) {
     if not runs.is_empty() { runs.push(Run { text: ", " }) }
-    if city.opened.has(place) {
+    if game.day > 1 and game.city.opened.has(place) {
       runs.push(Run { text: look.unbroken("{place.title()} (new)"), style: look.part_style(part) })
     } else {
       runs.push(Run { text: look.unbroken(place.title()) })

@@ -44,8 +44,6 @@ fn handle_keys(edit game: Game) {
     :evening(_) => if ui.is_pressed(:char(' '), help: "end the day") { game.end_day() }
     :payday => if ui.is_pressed(:char(' '), help: "work another week") { game.start_week() }
   }
-
-  if ui.is_pressed(:escape, help: "quit") { ui.quit() }
 }
 
 fn header(game: Game) {

@@ -1,6 +1,4 @@
-// Types into the built program, PROGRAM, on a terminal of its own, and checks what it draws.
-//
-// Keep this to starting, a key or two and quitting. Test whole screens with a ui.Session.
+// Plays one day of the built program, PROGRAM, on a terminal of its own and in real time.
 import exec
 import net
 import settings
@@ -29,10 +27,21 @@ fn main() {
   :started(child) = exec.start(program, options) else panic("it didn't start")
   terminal = Exec.stream(child, :input) else panic("it has no terminal")
   var screen = tui.Pane.new(80, 24, 0)
+  wait_for(terminal, edit screen, "LUNCH TIN")
+  terminal.add(" ".bytes)
   wait_for(terminal, edit screen, "New customer")
   terminal.add("kl3".bytes)
   wait_for(terminal, edit screen, "K L 3")
-  terminal.add("\x1b".bytes)
+  terminal.add("\ra\rb\rc\r ".bytes)
+  for cue in ["Which train?", "Stations 4", "Lobbies 4"] {
+    wait_for(terminal, edit screen, cue)
+    terminal.add("1111".bytes)
+  }
+
+  wait_for(terminal, edit screen, "Late 0")
+  terminal.add(" ".bytes)
+  wait_for(terminal, edit screen, "Tuesday")
+  terminal.add("\x1bq".bytes)
 
   // Read to the end, since it can't end while the terminal's buffer is full.
   while tasks.limit_waits(10s, () => terminal.next()) is not none {}

@@ -1,0 +1,62 @@
+// The whole interface: the game, or the instructions, which are shown at the start and in a pause.
+// The game's clock and keys only work while the game is on the screen.
+import extra/term_ui as ui
+import extra/tui { Run }
+import ./game { Game }
+import ./look
+import ./roster { max_mark_size }
+import ./view
+
+const min_columns = 80
+const min_rows = 24
+
+pub type App { game: Game, is_paused: Bool = true }
+
+pub fn App.new(seed: u64) -> App { App { game: Game.new(seed) } }
+
+pub fn App.show(edit self) {
+  ui.with_size((columns, rows) => {
+    if columns < min_columns or rows < min_rows {
+      ui.text(
+        "Paused. Make the terminal at least {min_columns} by {min_rows}, or quit with Ctrl-C."
+      )
+    } else if @is_paused {
+      instructions()
+      if ui.is_pressed(:char(' '), help: "play") or ui.is_pressed(:escape) { @is_paused = false }
+      if ui.is_pressed(:char('q'), help: "quit") or ui.is_pressed(:char('Q')) { ui.quit() }
+      ui.key_help()
+    } else {
+      view.show(edit @game)
+      if ui.is_pressed(:escape, help: "pause, help or quit") { @is_paused = true }
+    }
+  })
+}
+
+fn instructions() {
+  ui.panel("", height: :fill, gap: 1, padding: (3, 0), () => {
+    ui.row(height: :fit, gap: 4, () => {
+      look.tin("KL3")
+      ui.column(width: :fill, gap: 1, padding: (0, 1), () => {
+        ui.label("MARKS ON THE LUNCH TIN", style: look.heading)
+        ui.text(
+          "You carry home-cooked lunches across the city. There's no room on a lid for an address, so you'll have to invent a code."
+        )
+      })
+    })
+
+    step(
+      "Morning",
+      "You see each new customer's station, building and floor once. Type up to {max_mark_size} characters on the lid. Tins that go to different places can't share a mark.",
+    )
+    step(
+      "The rush",
+      "Now you have only your marks. Type the number of each tin's train, then its cart, then its floor. It goes where you send it, right or wrong, and b sends it back a stop.",
+    )
+    step(
+      "Evening",
+      "See which marks you confused, and what your code captures. Tomorrow there'll be more customers, and more places with names alike. Payday is on Saturday.",
+    )
+  })
+}
+
+fn step(name: Str, text: Str) { look.entry(name, [Run { text }]) }
