@@ -45,21 +45,26 @@ pub fn City.next_morning(edit self, edit rng: random.Rng) -> List<Customer> {
   new_building = next_to_open(Building.all, @buildings, building => building.title[0], edit rng)
   @top_floor = min(@top_floor + new_floors_per_day, highest_floor)
 
-  // There's a customer for each pairing of new and old, so that a station never implies a building,
-  // and a code has to tell both.
-  var addresses = List<Address>()
-  for station in [new_station, none] {
-    for building in [new_building, none] {
-      addresses.push(Address {
-        station: station else pick(@stations, edit rng),
-        building: building else pick(@buildings, edit rng),
-        floor: Floor(rng.between(1, @top_floor)),
-      })
-    }
-  }
+  // Somebody always works on one of the highest floors.
+  high = @top_floor - rng.below(new_floors_per_day)
+  others = List.filled_by(@top_floor, below => below + 1).filter(floor => floor != high)
+  var floors = rng.sample(others, 2) + [high]
+  rng.shuffle(edit floors)
 
-  // Somebody always works on one of the new floors.
-  addresses[rng.below(addresses.size)].floor = Floor(@top_floor - rng.below(new_floors_per_day))
+  // A new place's two customers have nothing else in common, so no part of an address implies
+  // another, and a code has to tell all three.
+  plans: List<(Station?, Building?, Int)> = [
+    (new_station, new_building, floors[0]),
+    (new_station, none, floors[1]),
+    (none, new_building, floors[2]),
+    (none, none, floors[0]),
+  ]
+  var addresses = plans.map(((station, building, floor)) => Address {
+    station: station else pick(@stations, edit rng),
+    building: building else pick(@buildings, edit rng),
+    floor: Floor(floor),
+  })
+
   rng.shuffle(edit addresses)
 
   @opened.clear()

@@ -30,13 +30,16 @@ test "initials and one digit are enough on the first day, and not by the fourth"
   expect city_on(1, seed).top_floor == 3 and city_on(4, seed).top_floor == 12
 }
 
-test "each place that opens gets two customers" (seed: u64) {
+test "each place that opens gets two customers, who have nothing else in common" (seed: u64) {
   var rng = random.new(seed), city = City.new(edit rng)
   for day in 1..=10 {
     customers = city.next_morning(edit rng)
     expect city.opened.size == if day <= 8 { 2 } else { 0 }
     for place in city.opened {
-      expect customers.count(customer => customer.address.detail(place.part()) == place) == 2
+      doors = customers
+        .map(customer => customer.address)
+        .filter(door => door.detail(place.part()) == place)
+      expect doors is [a, b] and Part.all.count(part => a.detail(part) == b.detail(part)) == 1
     }
   }
 }

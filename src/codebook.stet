@@ -56,7 +56,7 @@ pub fn Codebook.unread(self) -> List<Mark> {
   @tins.map(tin => tin.mark).filter(mark => decode(@clues, mark) is none)
 }
 
-// A pattern that's on most of the marks for one place.
+// A pattern that's on at least three quarters of the marks for one place.
 type Guess {
   clue: Clue,
   marks: Size,         // how many different marks the place has
@@ -74,9 +74,18 @@ fn ranked_guesses(tins: [Tin], part: Part) -> List<Clue> {
   var guesses = List<Guess>()
   for place, marks in marks_by_place { guesses.append(guesses_for(place, marks, tins)) }
 
-  // Anything at all fits a place with a single mark, so that needs the player's habits to back it.
   habits = habitual_shapes(guesses, marks_by_place.count((_, marks) => marks.size > 1))
-  guesses.retain(guess => guess.marks > 1 or habits.has(guess.clue.pattern.shape()))
+  leaning = guesses
+    .filter(guess => guess.marks > 1)
+    .sum(guess => guess.hits * guess.clue.pattern.direction())
+
+  // Anything fits a place with a single mark. And counting from the end that the code isn't lined
+  // up on only finds that some marks are longer. Such guesses need a habit to back them.
+  guesses.retain(guess => {
+    may_be_luck = guess.marks == 1 or guess.clue.pattern.direction() * leaning < 0
+    not may_be_luck or habits.has(guess.clue.pattern.shape())
+  })
+
   guesses.sort_by(guess => {
     (
       -100 * guess.hits / guess.marks,
@@ -91,7 +100,7 @@ fn ranked_guesses(tins: [Tin], part: Part) -> List<Clue> {
 fn guesses_for(place: Detail, marks: [Mark], tins: [Tin]) -> List<Guess> {
   var counts = Map<Pattern, Int>()
   for found in marks.flat_map(patterns_in) { counts.increment(found) }
-  counts.retain((_, hits) => hits * 2 > marks.size)
+  counts.retain((_, hits) => hits * 4 >= marks.size * 3)
 
   elsewhere = tins.filter(tin => tin.customer.address.detail(place.part()) != place)
   counts.map((found, hits) => Guess {

@@ -84,11 +84,32 @@ test "a code that has been patched with an exception is still understood" {
     tin("KPS1", :kesarpur, :sagar_bank, 1),
   ]
   expect Codebook.new(tins, :station).summary() == "KP…=Kesarpur, K…=Kesarwadi"
-  expect Codebook.new(tins, :building).summary() == "…S·=Sagar Bank, …L…=Lotus Mills"
+  expect Codebook.new(tins, :building).summary() == "…L…=Lotus Mills, …S…=Sagar Bank"
   expect Codebook.new(tins, :floor).summary() == "1=floor 1, 12=floor 12, 2=floor 2"
 }
 
 test "one mark is no evidence of a code, however many tins carry it" {
   tins = List.filled(each(0..3), tin("KL1", :kesarwadi, :lotus_mills, 1))
   expect Codebook.new(tins, each(Part.all)).captured() == 0
+}
+
+test "stations aren't told apart because one's customers happen to be on high floors" {
+  tins = [
+    tin("TS1", :tarapada, :sagar_bank, 1),
+    tin("TP2", :tarapada, :pearl_press, 2),
+    tin("TP12", :tara_bandar, :pearl_press, 12),
+    tin("TS10", :tara_bandar, :sagar_bank, 10),
+    tin("KS1", :kamalganj, :sagar_bank, 1),
+    tin("KP18", :kamalganj, :pearl_press, 18),
+  ]
+  expect Codebook.new(tins, :station).summary() == "K…=Kamalganj"
+}
+
+test "a hundred days of marks can be read" {
+  tins = marked(
+    100,
+    1,
+    (door, _) => "{letter(Int(door.station))}{letter(Int(door.building))}{door.floor}",
+  )
+  expect Codebook.new(tins, each(Part.all)).captured() == 400
 }

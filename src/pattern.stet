@@ -16,6 +16,15 @@ pub fn Pattern.shape(self) -> Shape {
   Shape { spot: @spot, size: if @spot is :number { none } else { @text.size } }
 }
 
+// 1 if the pattern counts from the start of a mark, -1 if from the end, and otherwise 0.
+pub fn Pattern.direction(self) -> Int {
+  match @spot {
+    :from_start(_) => 1
+    :from_end(_) => -1
+    :number | :anywhere => 0
+  }
+}
+
 pub fn Pattern.matches(self, mark: Str) -> Bool {
   match @spot {
     :number => digits(mark) == @text
