@@ -64,17 +64,14 @@ fn clues(book: Codebook) {
   var runs = List<Run>()
   for clue in book.clues {
     runs.push(Run { text: clue.pattern.title(), style: look.part_style(book.part) })
-    runs.push(Run { text: "{look.unbroken(" {clue.meaning.title()}")}  " })
+    runs.push(Run { text: "{look.unbroken(" = {clue.meaning.title()}")}  " })
   }
 
   unread = book.unread()
   if book.clues.is_empty() {
     runs.push(Run { text: "No pattern found.", style: look.bad })
   } else if not unread.is_empty() {
-    runs.push(Run {
-      text: "{look.unbroken("Can't tell from")} {unread.join(" ")}",
-      style: look.bad,
-    })
+    runs.push(Run { text: "\nCan't tell from {unread.join(" ")}", style: look.bad })
   }
 
   look.entry(book.part.title, runs)

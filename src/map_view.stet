@@ -2,8 +2,9 @@
 import extra/term_ui as ui
 import extra/tui { Frame, Style }
 import ./address { Detail, Station }
-import ./journey { Place }
+import ./journey { Place, Vehicle }
 import ./look
+import ./roster { max_mark_size }
 import ./rush { Lid }
 
 // The map's columns, from left to right.
@@ -64,20 +65,32 @@ fn draw_line(edit frame: Frame, row: Int, station: Station, lids: [Lid]) {
 
   for leg in [Leg.station, Leg.lobby, Leg.lift, Leg.door] {
     count = lids.count(lid => locate(lid.place).0 == leg)
-    stack = if count <= leg.width { "▪".repeat(count) } else { "▪{count}" }
+    stack = if count <= leg.width { "▪".repeat(count) } else { "×{count}" }
     frame.put(leg.column, row, stack, look.brass)
   }
 
-  for lid in lids {
-    :on(vehicle, ticks_left) = lid.place else continue
-    if vehicle is :lift(_) { continue }
-    leg = locate(lid.place).0
-    length = leg.width - lid.mark.size - 1
-    to_go = length * ticks_left / vehicle.trip_ticks()
-    if vehicle is :train_back(_) | :cart_back(_, _) {
-      frame.put(leg.column + to_go, row, "◂{lid.mark}", look.paint)
-    } else {
-      frame.put(leg.column + length - to_go, row, "{lid.mark}▸", look.paint)
+  for leg in [Leg.train, Leg.cart] {
+    // Marks that overlapped would read as some other mark, so only the last to leave is spelled
+    // out.
+    riders = lids.filter(lid => locate(lid.place).0 == leg)
+    for lid in riders { draw_rider(edit frame, row, leg, lid.place, "") }
+    if riders.max_by(lid => trip(lid.place).1) is some(lid) {
+      draw_rider(edit frame, row, leg, lid.place, lid.mark)
     }
+  }
+}
+
+fn trip(place: Place) -> (Vehicle, Size) {
+  :on(vehicle, ticks_left) = place else panic("the tin isn't on a vehicle")
+  (vehicle, ticks_left)
+}
+
+fn draw_rider(edit frame: Frame, row: Int, leg: Leg, place: Place, label: Str) {
+  (vehicle, ticks_left) = trip(place)
+  to_go = (leg.width - max_mark_size - 1) * ticks_left / vehicle.trip_ticks()
+  if vehicle is :train_back(_) | :cart_back(_, _) {
+    frame.put(leg.column + to_go, row, "◂{label}", look.paint)
+  } else {
+    frame.put(leg.column + leg.width - 1 - to_go - label.size, row, "{label}▸", look.paint)
   }
 }

@@ -167,7 +167,7 @@ test "the map shows a tin on the line of the train that it was put on" {
   mark = player.rush().held()?.mark else panic("no tin is in hand")
   station = player.game.city.board(:station)[each(0, 1)]
   player.send_to(station)
-  expect player.wait(1500ms).contains("═════════{mark}▸═════════ {station.title()}")
+  expect player.wait(1500ms).contains("══════════{mark}▸════════ {station.title()}")
   expect player.wait(1500ms).contains("═ {station.title().pad_end(11)} ▪ ")
 }
 
@@ -244,7 +244,7 @@ test "the evening report shows which parts of an address the marks capture" {
   expect bars[0].contains("Station") and bars[0].contains("4 of 4")
   expect bars[1].contains("Building") and bars[1].contains("0 of 4")
   expect bars[2].contains("Floor") and bars[2].contains("0 of 4")
-  expect screen.contains(look.unbroken("T… Tarapada"))
+  expect screen.contains(look.unbroken("T… = Tarapada"))
     and screen.contains("No tin took a wrong turn")
 }
 
@@ -285,4 +285,13 @@ test "keys meant for the rush don't dismiss the report when the bell rings" {
   _ = player.start_rush()
   while player.game.phase is :sorting(_) { player.game.tick() }
   expect player.press("12b\r\x7f").contains("Evening report")
+}
+
+test "marks that travel close together don't run into each other on the map" {
+  var player = Player.new()
+  _ = player.start_rush()
+  _ = player.press("1")
+  _ = player.wait(200ms)
+  second = player.rush().held()?.mark else panic("no tin is in hand")
+  expect player.press("1").contains("═{second}▸═▸═")
 }
