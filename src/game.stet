@@ -39,6 +39,13 @@ pub type Game {
   pub readonly typed: Text = "",
   pub readonly refusal: Refusal? = none,
 }
+  // All through a rush, every tin is in it once, under the mark that it was given.
+  claim if @phase is :sorting(current) { current.carries(@roster) }
+  // A tin that's been marked is never dropped, marked again or given another address.
+  claim every method {
+    (old @roster.tins).size <= @roster.tins.size
+      and every i in 0..(old @roster.tins).size { @roster.tins[i] == (old @roster.tins)[i] }
+  }
 
 pub fn Game.new(seed: u64) -> Game {
   var rng = random.new(seed), city = City.new(edit rng)
@@ -154,6 +161,8 @@ fn Game.send(edit self, order: Order) {
 }
 
 fn Game.enter(edit self, take phase: Phase) {
+  proved require if phase is :sorting(current) { current.carries(@roster) }
+
   @phase = phase
   @typed.clear()
   @refusal = none

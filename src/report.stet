@@ -1,8 +1,8 @@
 // The evening's account of a rush: who was fed, which marks the player confused, and what their
 // code captures.
-import ./address { Detail, Part }
+import ./address { Address, Detail, Part }
 import ./codebook { Codebook }
-import ./journey { Journey }
+import ./journey { Journey, Order }
 import ./roster { Mark }
 
 pub type Outcome = fed | wrong_door | late
@@ -44,7 +44,19 @@ fn outcome(journey: Journey) -> Outcome {
   if door == journey.tin.customer.address { :fed } else { :wrong_door }
 }
 
+spec fn is_wrong(order: Order, door: Address) -> Bool {
+  match order {
+    :toward(:station(station)) => station != door.station
+    :toward(:building(building)) => building != door.building
+    :toward(:floor(floor)) => floor != door.floor
+    :back => false
+  }
+}
+
 fn confusions(journey: Journey, all: [Journey]) -> List<Confusion> {
+  // The player is blamed once for each wrong order, and for nothing else.
+  claim result.size == journey.orders.count(order => is_wrong(order, journey.tin.customer.address))
+
   mark = journey.tin.mark
   journey.orders.filter_map(order => {
     :toward(sent) = order else return none
