@@ -18,7 +18,7 @@ pub fn show(game: Game, newcomers: Newcomers) {
     }))
   })
 
-  ui.panel("Your round", height: :fill, padding: (1, 0), () => {
+  ui.panel("Your round", height: :fill, padding: (1, 0), () => ui.scroll("round", () => {
     places(game, :station)
     places(game, :building)
     look.entry("Floors", [Run { text: "1 to {game.city.top_floor}" }])
@@ -27,7 +27,7 @@ pub fn show(game: Game, newcomers: Newcomers) {
       marks = game.roster.tins.map(tin => tin.mark).sorted()
       look.entry("Your marks", [Run { text: marks.join("  "), style: look.strong }])
     }
-  })
+  }))
 }
 
 pub fn handle_keys(edit game: Game) {

@@ -295,3 +295,20 @@ test "marks that travel close together don't run into each other on the map" {
   second = player.rush().held()?.mark else panic("no tin is in hand")
   expect player.press("1").contains("═{second}▸═▸═")
 }
+
+test "after a month, all the marks and the whole report can be scrolled to" {
+  var player = Player.new()
+  for _ in 0..4 {
+    player.idle_days(6)
+    _ = player.press(" ")
+  }
+
+  page_down = "\x1b[6~".repeat(20)
+  expect not player.press("").contains("#95") and player.press(page_down).contains("#95")
+
+  _ = player.start_rush()
+  city = player.game.city
+  player.sort_all((_, part) => city.board(part)[0])
+  expect not player.wait(1s).contains("The first match wins")
+  expect player.press(page_down).contains("The first match wins")
+}
