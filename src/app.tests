@@ -39,3 +39,21 @@ test "q is a mark on a lid, and only quits from a pause" {
   _ = press(edit session, edit app, "q")
   expect session.has_quit()
 }
+
+test "the same seed and keys give the same game, whatever the keys are" (
+  seed: u64,
+  steps: List<(u8, Char)>,
+) {
+  var screens = List<Text>()
+  for _ in 0..2 {
+    var app = App.new(seed), session = ui.Session.new((80, 24)), shown = ""
+    for (choice, char) in steps.first_items(12) {
+      keys: List<Text> = [start_rush, " ", "\r", "\x7f", "\x1b", "1", "2", "b", "{char}"]
+      shown.add(press(edit session, edit app, keys[choice % keys.size], tenths: choice % 2))
+    }
+
+    screens.push(shown)
+  }
+
+  expect screens[0] == screens[1]
+}

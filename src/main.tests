@@ -36,3 +36,12 @@ test "it says so if there's no terminal" {
   Terminal.attached = false
   expect main() == 1 and Log.lines.any(line => line.contains("can't use the terminal"))
 }
+
+test "--seed chooses the city" {
+  run_as_written()
+  (seed, station) = each(("1", "Moti"), ("5", "Kamalganj"))
+  Env.arguments = ["--seed", seed]
+  Stdin.after(1s, " ")
+  Stdin.after(2s, "\x1bq")
+  expect main() == 0 and Stdout.out.contains(station)
+}
