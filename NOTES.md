@@ -16,3 +16,21 @@
 5. I see an address once. In the rush, the marks are all that I have to go on.
 6. The evening report blames me for just the mistakes that I made, and credits my marks only with
    patterns that they really have.
+
+## Other rules
+- A mark is made of ASCII capitals, digits and symbols, with no spaces. Small letters become capitals.
+- Tins for the very same address may share a mark.
+- Four customers join each day, and none leaves. Each morning every tin starts at the terminus.
+- The first day has two stations, two buildings and three floors. Each day adds a station, a building
+  and three floors, up to 9, 9 and 18. Every station has a building of each name.
+- Trains and carts are renumbered daily, and the tins come up in a new order.
+- You clear one stop before the next, which is one of those nearest the terminus. Sorting keys do
+  nothing while no tin is waiting.
+- A train takes 3 seconds, a cart 2 and a lift 1. A delivery is final, even to the wrong door.
+- A rush lasts 30 seconds, plus 13 a tin on the first day and one less each day, down to 7. At the
+  bell, a tin that isn't delivered is late.
+- The clock stops, and the tins are hidden, in a pause or while the terminal is too small.
+- A mistake that's put right is still reported, and that lunch counts as fed.
+- A pattern can stand for a place only if at least three quarters of its marks have it. A place with
+  one mark needs a pattern of a kind that works for most other places.
+- A week runs from Monday to Saturday, and pays Rs 50 for each lunch at the right door.
