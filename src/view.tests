@@ -2,6 +2,7 @@
 import random
 import extra/tui { Run }
 import ./address { Address, Detail, Part }
+import ./reader
 import ./roster { Mark, Roster }
 import ./samples
 
@@ -78,6 +79,29 @@ fn Player.idle_days(edit self, days: Int) {
     while @game.phase is :sorting(_) { @game.tick() }
     _ = @press(" ")
   }
+}
+
+// Types these marks, four each morning, and sorts nothing. Returns the whole of each evening's
+// report, and stops on the last of them.
+fn Player.reports_on(edit self, marks: Str) -> List<Text> {
+  @session.resize((80, 60))
+  var screens = List<Text>()
+  for morning in marks.words().list().chunks(4) {
+    if @game.phase is :evening(_) { _ = @press(" ") }
+    _ = @press("{morning.join("\r")}\r ")
+    while @game.phase is :sorting(_) { @game.tick() }
+    screens.push(@press(""))
+  }
+
+  screens
+}
+
+// How many of its tins a report says are captured, for the station, the building and the floor.
+fn scores(screen: Str, tins: Int) -> List<Int> {
+  screen.lines().filter_map(line => {
+    (bar, some(_)) = line.cut_text(" of {tins} tins") else return none
+    (try bar.words().last()).to_int()
+  })
 }
 
 test "each tin is for the address that was on the screen when it was marked" (seed: u64) {
@@ -246,6 +270,37 @@ test "the evening report shows which parts of an address the marks capture" {
   expect bars[2].contains("Floor") and bars[2].contains("0 of 4")
   expect screen.contains(look.unbroken("T… = Tarapada"))
     and screen.contains("No tin took a wrong turn")
+}
+
+const floor_first = "336 138 298 196 598 589 286 639 742 546 482 786 131 1251 1152 1236"
+
+test "a floor number is read from among other digits" {
+  (seed, marks) = each(
+    (16, "4F1 1F3 4I2 1I1 4C1 4F3 6F4 6C3 9I9 4F7 1H2 9H7 4B5 8B12 8H11 9C12"),
+    (20, "463 421 762 723 366 764 472 374 638 627 428 333 956 666 3512 9211"),
+    (12, floor_first),
+  )
+  var player = Player.new(u64(seed))
+  thursday = player.reports_on(marks)[3]
+  expect scores(thursday, 16) == [16, 16, 16] and not thursday.contains("Can't tell from")
+  for tin in player.game.roster.tins {
+    expect reader.place_for(thursday, :floor, tin.mark) == "floor {tin.customer.address.floor}"
+  }
+}
+
+test "floor numbers are still read as higher floors open" {
+  var player = Player.new(102)
+  reports = player.reports_on(
+    "581 522 782 723 994 784 792 925 258 951 227 928 554 237 134 1511 5615 868 823 528 6317 545 6416 7216"
+  )
+  for day in 4..=6 { expect scores(reports[day - 1], 4 * day)[2] == 4 * day }
+}
+
+test "serial numbers aren't taken for any part of an address" {
+  var player = Player.new(107)
+  for index, screen in player.reports_on("1 2 3 4 5 6 7 8 9 10 11 12 13 14 15 16") {
+    expect scores(screen, 4 * (index + 1)) == [0, 0, 0]
+  }
 }
 
 test "a perfect week is paid in full, and the next one counts afresh with the same tins" {
