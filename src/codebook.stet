@@ -23,7 +23,30 @@ fn misreads(clues: [Clue], tin: Tin, part: Part) -> Bool {
   decode(clues, tin.mark) is some(meaning) and meaning != tin.customer.address.detail(part)
 }
 
+// Whether cutting this many characters off the start and the end of each mark leaves its floor.
+spec fn leaves_floors(tins: [Tin], before: Size, after: Size) -> Bool {
+  every tin in tins {
+    before + after <= tin.mark.size
+      and tin.mark.bytes[before..tin.mark.size - after] == decimal(tin.customer.address.floor)
+  }
+}
+
+spec fn has_two_floors(tins: [Tin]) -> Bool {
+  any tin in tins { tin.customer.address.floor != tins[0].customer.address.floor }
+}
+
 pub fn Codebook.new(tins: [Tin], part: Part) -> Codebook {
+  claim result.tins == tins and result.part == part
+
+  // If every lid has its floor number in the same place, the clues give every tin its floor.
+  claim every before: Size, after: Size {
+    if part is :floor and has_two_floors(tins) and leaves_floors(tins, before, after) {
+      every tin in tins {
+        decode(result.clues, tin.mark) == some(tin.customer.address.detail(part))
+      }
+    }
+  }
+
   var book = Codebook { part, tins }, guesses = ranked_guesses(tins, part)
 
   // A guess that was turned down may fit once its exception is known, so each round starts over.

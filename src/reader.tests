@@ -1,5 +1,13 @@
-// Reads the clues off the evening's screen as a player would, by what the screen itself says.
+// Reads the evening's screen as a player would, by what the screen itself says.
 import ./address { Part }
+
+// How many of its tins the report says are captured, for the station, the building and the floor.
+pub fn scores(screen: Str, tins: Int) -> List<Int> {
+  screen.lines().filter_map(line => {
+    (bar, some(_)) = line.cut_text(" of {tins} tins") else return none
+    (try bar.words().last()).to_int()
+  })
+}
 
 // The place that the clues for this part give for a mark, or none if no clue fits it.
 pub fn place_for(screen: Str, part: Part, mark: Str) -> Text? {

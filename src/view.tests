@@ -96,14 +96,6 @@ fn Player.reports_on(edit self, marks: Str) -> List<Text> {
   screens
 }
 
-// How many of its tins a report says are captured, for the station, the building and the floor.
-fn scores(screen: Str, tins: Int) -> List<Int> {
-  screen.lines().filter_map(line => {
-    (bar, some(_)) = line.cut_text(" of {tins} tins") else return none
-    (try bar.words().last()).to_int()
-  })
-}
-
 test "each tin is for the address that was on the screen when it was marked" (seed: u64) {
   var player = Player.new(seed)
   for index in 0..4 {
@@ -282,7 +274,7 @@ test "a floor number is read from among other digits" {
   )
   var player = Player.new(u64(seed))
   thursday = player.reports_on(marks)[3]
-  expect scores(thursday, 16) == [16, 16, 16] and not thursday.contains("Can't tell from")
+  expect reader.scores(thursday, 16) == [16, 16, 16] and not thursday.contains("Can't tell from")
   for tin in player.game.roster.tins {
     expect reader.place_for(thursday, :floor, tin.mark) == "floor {tin.customer.address.floor}"
   }
@@ -293,13 +285,15 @@ test "floor numbers are still read as higher floors open" {
   reports = player.reports_on(
     "581 522 782 723 994 784 792 925 258 951 227 928 554 237 134 1511 5615 868 823 528 6317 545 6416 7216"
   )
-  for day in 4..=6 { expect scores(reports[day - 1], 4 * day)[2] == 4 * day }
+  for day in 4..=6 {
+    expect reader.scores(reports[day - 1], 4 * day)[2] == 4 * day
+  }
 }
 
 test "serial numbers aren't taken for any part of an address" {
   var player = Player.new(107)
   for index, screen in player.reports_on("1 2 3 4 5 6 7 8 9 10 11 12 13 14 15 16") {
-    expect scores(screen, 4 * (index + 1)) == [0, 0, 0]
+    expect reader.scores(screen, 4 * (index + 1)) == [0, 0, 0]
   }
 }
 
