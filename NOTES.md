@@ -16,6 +16,8 @@
 5. I see an address once. In the rush, the marks are all that I have to go on.
 6. The evening report blames me for just the mistakes that I made, and credits my marks only with
    patterns that they really have.
+7. If every lid has its floor number in the same place, the report says that my marks capture every
+   floor. README.md has the exact rule.
 
 ## Other rules
 - A mark is made of ASCII capitals, digits and symbols, with no spaces. Small letters become capitals.
@@ -31,6 +33,8 @@
   bell, a tin that isn't delivered is late.
 - The clock stops, and the tins are hidden, in a pause or while the terminal is too small.
 - A mistake that's put right is still reported, and that lunch counts as fed.
-- A pattern can stand for a place only if at least three quarters of its marks have it. A place with
-  one mark needs a pattern of a kind that works for most other places.
+- Where rule 7 applies, the Floor clues go from the highest floor down. It takes a number as it's
+  usually written, so a code with 01 for floor 1 is left to the guess.
+- A guessed pattern can stand for a place only if at least three quarters of its marks have it. A
+  place with one mark needs a pattern of a kind that works for most other places.
 - A week runs from Monday to Saturday, and pays Rs 50 for each lunch at the right door.

@@ -29,6 +29,15 @@ It needs a terminal of at least 80 by 24.
 
 Space moves on. Esc pauses and shows the instructions, and `q` then quits. Nothing is saved.
 
+## How your code is scored
+One rule is exact. Suppose that the tins go to at least two floors, and that cutting the same number
+of characters off the start of every mark, and the same number off the end of every mark, leaves
+exactly each tin's floor number. The two numbers may differ, and either may be zero. Then Floor is
+captured for every tin, and its clues give each tin its own floor: `··1` fits 4F1, and not 8H11.
+
+The rest of the score is a guess from the patterns in your marks, which can miss a clever code or
+credit a lucky one.
+
 ## What's proved
 - Two tins with different destinations never carry the same mark, and a mark counts as taken only
   if it's on a tin that goes elsewhere. A tin's mark and address never change.
@@ -40,13 +49,15 @@ Space moves on. Esc pauses and shows the instructions, and `q` then quits. Nothi
   as it had wrong orders.
 - The code that the report reads from your marks would misdirect none of the tins it was read from,
   and the number captured is the number that it gets right.
+- If the tins go to two floors or more, and every lid has its floor number in the same place, that
+  code gives every tin its own floor.
 
 ## What's only tested
 - That a key gives the order that the board shows beside it, and all that's drawn, including that
   the rush gives away no address.
 - That `b` takes a tin back exactly one stop, that every address is on the boards, and the clock,
   pausing and pay.
-- What each confusion says, which marks a pattern matches, and how much of a code the report finds.
-  That's a guess, which can miss a clever code or credit a lucky one.
+- What each confusion says, which marks a guessed pattern matches, and how much the report finds of
+  any other code.
 
 That an order suits the stop where it's given is checked at run time.

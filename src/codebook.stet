@@ -1,7 +1,7 @@
 // Works out the player's code from their marks, to say how much of an address it captures.
-import ./address { Detail, Part }
-import ./pattern { Pattern, Shape, patterns_in }
-import ./roster { Mark, Tin }
+import ./address { Detail, Floor, Part, highest_floor }
+import ./pattern { Pattern, Shape, Spot, patterns_in }
+import ./roster { Mark, Tin, max_mark_size }
 
 pub data Clue { pattern: Pattern, meaning: Detail }
 
@@ -42,9 +42,15 @@ pub fn Codebook.new(tins: [Tin], part: Part) -> Codebook {
   claim every before: Size, after: Size {
     if part is :floor and has_two_floors(tins) and leaves_floors(tins, before, after) {
       every tin in tins {
-        decode(result.clues, tin.mark) == some(tin.customer.address.detail(part))
+        if decode(result.clues, tin.mark) returns place {
+          place == some(tin.customer.address.detail(part))
+        }
       }
     }
+  }
+
+  if part is :floor and floor_spot(tins) is some(spot) {
+    return Codebook { part, tins, clues: floor_clues(tins, spot) }
   }
 
   var book = Codebook { part, tins }, guesses = ranked_guesses(tins, part)
@@ -77,6 +83,67 @@ pub fn Codebook.captured(self) -> Size {
 // The marks that no clue explains.
 pub fn Codebook.unread(self) -> List<Mark> {
   @tins.map(tin => tin.mark).filter(mark => decode(@clues, mark) is none)
+}
+
+// The place where every mark has its tin's floor number, if there is one. Tins that all go to one
+// floor are no evidence of a code.
+fn floor_spot(tins: [Tin]) -> Spot? {
+  claim if result is some(spot) {
+    spot is :between(before, after) and leaves_floors(tins, before, after)
+  }
+
+  claim if result is none and has_two_floors(tins) {
+    every before: Size, after: Size { not leaves_floors(tins, before, after) }
+  }
+
+  if tins.all(tin => tin.customer.address.floor == tins[0].customer.address.floor) { return none }
+
+  for before in 0..max_mark_size {
+    invariant every start in 0..before {
+      every end: Size { not leaves_floors(tins, start, end) }
+    }
+
+    for after in 0..max_mark_size - before {
+      invariant every end in 0..after { not leaves_floors(tins, before, end) }
+
+      spot = Spot.between(before, after)
+      if tins.all(tin => floor_clue(tin.customer.address.floor, spot).pattern.matches(tin.mark)) {
+        return spot
+      }
+    }
+  }
+
+  none
+}
+
+// The highest floor comes first, so that nobody takes ··1 for the start of ··12.
+fn floor_clues(tins: [Tin], spot: Spot) -> List<Clue> {
+  proved require spot is :between(before, after) and leaves_floors(tins, before, after)
+  claim every tin in tins {
+    decode(result, tin.mark) == some(tin.customer.address.detail(:floor))
+  }
+
+  var clues = List<Clue>()
+  for floor in reverse 1..highest_floor + 1 {
+    invariant every clue in clues {
+      clue.meaning is :floor(number)
+        and clue.pattern.spot == spot
+        and clue.pattern.text.bytes == decimal(number)
+    }
+
+    invariant every tin in tins {
+      tin.customer.address.floor < floor
+        or any clue in clues { clue.meaning == :floor(tin.customer.address.floor) }
+    }
+
+    if tins.any(tin => tin.customer.address.floor == floor) { clues.push(floor_clue(floor, spot)) }
+  }
+
+  clues
+}
+
+fn floor_clue(floor: Floor, spot: Spot) -> Clue {
+  Clue { pattern: Pattern { spot, text: "{floor}" }, meaning: :floor(floor) }
 }
 
 // A pattern that's on at least three quarters of the marks for one place.

@@ -6,6 +6,7 @@ pub type Spot =
   | from_start(skipped: Size)
   | from_end(skipped: Size)
   | anywhere
+  | between(before: Size, after: Size)  // all but this many characters at the start and the end
 
 pub data Pattern { spot: Spot, text: Text }
 
@@ -21,7 +22,7 @@ pub fn Pattern.direction(self) -> Int {
   match @spot {
     :from_start(_) => 1
     :from_end(_) => -1
-    :number | :anywhere => 0
+    :number | :anywhere | :between(_, _) => 0
   }
 }
 
@@ -32,6 +33,8 @@ pub fn Pattern.matches(self, mark: Str) -> Bool {
     :from_end(skipped) =>
       skipped <= mark.size and mark.bytes[..mark.size - skipped].ends_with(@text)
     :anywhere => mark.contains(@text)
+    :between(before, after) =>
+      before + after <= mark.size and mark.bytes[before..mark.size - after] == @text.bytes
   }
 }
 
@@ -42,10 +45,12 @@ pub fn Pattern.title(self) -> Text {
     :from_start(skipped) => "{"·".repeat(skipped)}{@text}…"
     :from_end(skipped) => "…{@text}{"·".repeat(skipped)}"
     :anywhere => "…{@text}…"
+    :between(before, after) => "{"·".repeat(before)}{@text}{"·".repeat(after)}"
   }
 }
 
-// The patterns in a mark, starting with those that a person is likeliest to have meant.
+// The patterns to guess from in a mark, starting with those that a person is likeliest to have
+// meant.
 pub fn patterns_in(mark: Mark) -> List<Pattern> {
   var found = List<Pattern>()
   if not digits(mark).is_empty() { found.push(Pattern { spot: :number, text: digits(mark) }) }
