@@ -280,6 +280,18 @@ test "a floor number is read from among other digits" {
   }
 }
 
+test "a clue that comes at the end of a line isn't cut in two" {
+  var player = Player.new(12)
+  _ = player.reports_on(floor_first)
+  player.session.resize((each(80..=120), 60))
+  screen = player.press("").replace("\u{a0}", " ")
+  expect screen.contains(" …2 = Lotus Mansion ")
+  :evening(report) = player.game.phase else panic("there's no report")
+  for clue in report.codebooks.flat_map(book => book.clues) {
+    expect screen.contains(" {clue.pattern.title()} = {clue.meaning.title()} ")
+  }
+}
+
 test "floor numbers are still read as higher floors open" {
   var player = Player.new(102)
   reports = player.reports_on(
