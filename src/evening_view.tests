@@ -1,7 +1,9 @@
 // These tests draw the report for tins with any marks, and read its screen.
-import ./address { Address }
+import random
+import ./address { Address, Part }
+import ./city { City }
 import ./reader
-import ./roster { Mark, Roster, Tin, max_mark_size }
+import ./roster { Mark, Roster, Tin, is_paintable, max_mark_size }
 import ./samples
 
 // A door, and the choices that its mark is made from.
@@ -45,5 +47,43 @@ test "a floor number in the same place on every lid is read, whatever is around 
   expect not reader.lines_for(screen, :floor).any(line => line.contains("Can't tell from"))
   for tin in tins {
     expect reader.place_for(screen, :floor, tin.mark) == "floor {tin.customer.address.floor}"
+  }
+}
+
+// A week's tins, under a code with any symbol for each place, in any order. Some marks have a
+// stray symbol too, so that clues of every kind turn up.
+fn coded_week(seed: u64) -> List<Tin> {
+  var rng = random.new(seed), city = City.new(edit rng), roster = Roster.new()
+  var symbols = List.filled_by(128, byte => u8(byte)).filter(is_paintable), parts = copy Part.all
+  rng.shuffle(edit symbols)
+  rng.shuffle(edit parts)
+  for _ in 0..6 {
+    for customer in city.next_morning(edit rng) {
+      door = customer.address
+      indexes = [Int(door.station), 9 + Int(door.building), 18 + door.floor]
+      var mark = parts.map(part => symbols[indexes[Int(part)]])
+      if rng.below(4) == 0 { mark.insert(rng.below(4), symbols[rng.below(symbols.size)]) }
+      add_tin(edit roster, mark.utf8_lossy(), door)
+    }
+  }
+
+  roster.tins
+}
+
+test "every clue is whole on one line, whatever the symbols and the width" (seed: u64, extra: u8) {
+  report = report_on(coded_week(seed))
+  for rows in [24, 80] {  // With a scroll bar, and without.
+    var session = ui.Session.new((80 + extra % 60, rows)), seen = ""
+    for _ in 0..3 {
+      seen += session
+        .render((edit provider) => with ui.View = edit provider { show(report) })
+        .text()
+      session.send_keys("\x1b[6~")
+    }
+
+    for clue in report.codebooks.flat_map(book => book.clues) {
+      expect seen.replace("\u{a0}", " ")
+        .contains(" {clue.pattern.title()} = {clue.meaning.title()}")
+    }
   }
 }
