@@ -37,4 +37,5 @@
   usually written, so a code with 01 for floor 1 is left to the guess.
 - A guessed pattern can stand for a place only if at least three quarters of its marks have it. A
   place with one mark needs a pattern of a kind that works for most other places.
+- A clue is on one line, from the start of its pattern to the end of its place's name, at any width.
 - A week runs from Monday to Saturday, and pays Rs 50 for each lunch at the right door.

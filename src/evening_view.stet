@@ -1,6 +1,6 @@
 // The evening report's screen.
 import extra/term_ui as ui
-import extra/tui { Run, Style }
+import extra/tui { Run, Style, row_width }
 import ./codebook { Codebook }
 import ./look
 import ./report { Confusion, Outcome, Report }
@@ -28,7 +28,10 @@ pub fn show(report: Report) {
       for slip in report.confusions { confusion(slip) }
 
       heading("Your code, as another carrier would read it")
-      for book in report.codebooks { clues(book) }
+      ui.with_size(height: :fit, (columns, _) => {
+        for book in report.codebooks { clues(book, columns) }
+      })
+
       ui.label(
         "The first match wins. · is any character, and … is any run of them.",
         style: look.faint,
@@ -60,11 +63,24 @@ fn score_bar(name: Str, score: Size, tins: Size, style: Style) {
   })
 }
 
-fn clues(book: Codebook) {
-  var runs = List<Run>()
+// Text that's left to wrap can break beside a … or a ·, which changes what a clue says. So this
+// starts a new line itself, before any clue that wouldn't fit.
+fn clues(book: Codebook, columns: Size) {
+  gap = "  "
+  var runs = List<Run>(), column = look.entry_indent
   for clue in book.clues {
-    runs.push(Run { text: clue.pattern.title(), style: look.part_style(book.part) })
-    runs.push(Run { text: "{look.unbroken(" = {clue.meaning.title()}")}  " })
+    whole = [
+      Run { text: clue.pattern.title(), style: look.part_style(book.part) },
+      Run { text: look.unbroken(" = {clue.meaning.title()}") },
+    ]
+    if column + row_width(whole) > columns {
+      runs.push(Run { text: "\n" })
+      column = look.entry_indent
+    }
+
+    runs.extend(whole)
+    runs.push(Run { text: gap })
+    column += row_width(whole) + gap.size
   }
 
   unread = book.unread()
