@@ -87,3 +87,14 @@ test "every clue is whole on one line, whatever the symbols and the width" (seed
     }
   }
 }
+
+test "a clue that's a bare number isn't passed over for a later one" {
+  screen = screen_of(report_on([
+    samples.tin("K1", :kesarwadi, :lotus_mills, 1),
+    samples.tin("TL1", :tarapada, :lotus_mills, 1),
+    samples.tin("KA", :kesarwadi, :sagar_bank, 2),
+    samples.tin("KB", :kesarpur, :sagar_bank, 2),
+  ]))
+  expect reader.lines_for(screen, :floor) == ["1 = floor 1  …K· = floor 2"]
+  expect reader.place_for(screen, :floor, "K1") == "floor 1"
+}
