@@ -98,3 +98,27 @@ test "a clue that's a bare number isn't passed over for a later one" {
   expect reader.lines_for(screen, :floor) == ["1 = floor 1  …K· = floor 2"]
   expect reader.place_for(screen, :floor, "K1") == "floor 1"
 }
+
+test "the clues on the screen misdirect no tin, and direct as many as the score says" (
+  seed: u64,
+  lids: List<(Lid, u8)>,
+) {
+  var roster = Roster.new()
+  for (lid, size) in lids.first_items(40) {
+    add_tin(edit roster, lid.symbols("12K0L=.")[..1 + size % max_mark_size], lid.door)
+  }
+
+  for tins in [roster.tins, coded_week(seed)] {
+    screen = screen_of(report_on(tins))
+    for part in Part.all {
+      var directed = 0
+      for tin in tins {
+        place = reader.place_for(screen, part, tin.mark) else continue
+        expect place == tin.customer.address.detail(part).title()
+        directed += 1
+      }
+
+      expect directed == reader.scores(screen, tins.size)[Int(part)]
+    }
+  }
+}
