@@ -18,6 +18,7 @@
    patterns that they really have.
 7. If every lid has its floor number in the same place, the report says that my marks capture every
    floor. README.md has the exact rule.
+8. The clues, as I read them on the screen, never misdirect a tin that they were read from.
 
 ## Other rules
 - A mark is made of ASCII capitals, digits and symbols, with no spaces. Small letters become capitals.
@@ -37,5 +38,7 @@
   usually written, so a code with 01 for floor 1 is left to the guess.
 - A guessed pattern can stand for a place only if at least three quarters of its marks have it. A
   place with one mark needs a pattern of a kind that works for most other places.
+- A pattern stands for a whole mark, and its … may stand for nothing. A guessed pattern that's a
+  number on its own is all of a mark's digits, and a report that has one says so.
 - A clue is on one line, from the start of its pattern to the end of its place's name, at any width.
 - A week runs from Monday to Saturday, and pays Rs 50 for each lunch at the right door.

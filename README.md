@@ -57,6 +57,8 @@ credit a lucky one.
   the rush gives away no address.
 - That `b` takes a tin back exactly one stop, that every address is on the boards, and the clock,
   pausing and pay.
+- That each clue is whole on one line, and that the clues, read as the screen explains, mean what
+  the program took them to.
 - What each confusion says, which marks a guessed pattern matches, and how much the report finds of
   any other code.
 

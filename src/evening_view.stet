@@ -32,10 +32,7 @@ pub fn show(report: Report) {
         for book in report.codebooks { clues(book, columns) }
       })
 
-      ui.label(
-        "The first match wins. · is any character, and … is any run of them.",
-        style: look.faint,
-      )
+      legend(report.codebooks)
     }),
   )
 }
@@ -91,6 +88,18 @@ fn clues(book: Codebook, columns: Size) {
   }
 
   look.entry(book.part.title, runs)
+}
+
+// Explains every way of writing a pattern that the clues use.
+fn legend(books: [Codebook]) {
+  if books.any(book => book.clues.any(clue => clue.pattern.spot is :number)) {
+    ui.label(
+      "A number on its own is all of a mark's digits: 12 fits K12, but not 123.",
+      style: look.faint,
+    )
+  }
+
+  ui.label("The first match wins. · is any character, and … is any run of them.", style: look.faint)
 }
 
 fn confusion(slip: Confusion) {

@@ -11,9 +11,13 @@ pub fn scores(screen: Str, tins: Int) -> List<Int> {
 
 // The place that the clues for this part give for a mark, or none if no clue fits it.
 pub fn place_for(screen: Str, part: Part, mark: Str) -> Text? {
+  explains_numbers = screen.contains("A number on its own is all of a mark's digits")
+  digits = mark.bytes.filter(byte => byte.is_digit())
   for line in lines_for(screen, part) {
+    if line.starts_with("Can't tell from") { break }  // The rest are marks, and = can be one.
     for clue in line.split_text("  ") {
       (pattern, some(place)) = clue.cut_text(" = ") else continue
+      if explains_numbers and pattern.bytes == digits { return place }
       if fits(pattern.char_list(), mark.char_list()) { return place }
     }
   }
