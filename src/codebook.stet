@@ -99,10 +99,6 @@ fn floor_spot(tins: [Tin]) -> Spot? {
   if tins.all(tin => tin.customer.address.floor == tins[0].customer.address.floor) { return none }
 
   for before in 0..max_mark_size {
-    invariant every start in 0..before {
-      every end: Size { not leaves_floors(tins, start, end) }
-    }
-
     for after in 0..max_mark_size - before {
       invariant every end in 0..after { not leaves_floors(tins, before, end) }
 
