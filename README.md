@@ -59,7 +59,7 @@ credit a lucky one.
   pausing and pay.
 - That each clue is whole on one line, and that the clues, read as the screen explains, mean what
   the program took them to.
-- What each confusion says, which marks a guessed pattern matches, and how much the report finds of
-  any other code.
+- What each confusion says, that the code is read from all of the day's tins, which marks a pattern
+  matches, and how much of a code the report's guess finds.
 
 That an order suits the stop where it's given is checked at run time.

@@ -70,10 +70,14 @@ fn coded_week(seed: u64) -> List<Tin> {
   roster.tins
 }
 
-test "every clue is whole on one line, whatever the symbols and the width" (seed: u64, extra: u8) {
+test "every clue is whole on one line, whatever the symbols and the width" (
+  seed: u64,
+  wider: u8,
+  taller: u8,
+) {
   report = report_on(coded_week(seed))
-  for rows in [24, 80] {  // With a scroll bar, and without.
-    var session = ui.Session.new((80 + extra % 60, rows)), seen = ""
+  for rows in [24, 22 + taller % 10, 80] {  // With a scroll bar, on the verge of one, and without.
+    var session = ui.Session.new((80 + wider % 60, rows)), seen = ""
     for _ in 0..3 {
       seen += session
         .render((edit provider) => with ui.View = edit provider { show(report) })
