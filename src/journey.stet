@@ -46,11 +46,49 @@ pub fn Vehicle.destination(self) -> Place {
   }
 }
 
+// The places that lead from the terminus to where a tin is, or to where its vehicle will put it.
+pub spec fn route(place: Place) -> [Detail] {
+  match place {
+    :at(:terminus) | :on(:train_back(_), _) => []
+    :at(:station(station)) | :on(:train(station) | :cart_back(station, _), _) => [:station(station)]
+    :at(:lobby(station, building)) | :on(:cart(station, building), _) => {
+      [:station(station), :building(building)]
+    }
+    :delivered(door) | :on(:lift(door), _) => {
+      [:station(door.station), :building(door.building), :floor(door.floor)]
+    }
+  }
+}
+
+// An order adds the place that it names to a route, and going back takes off the last place.
+pub spec fn rerouted(places: [Detail], order: Order) -> [Detail] {
+  match order {
+    :toward(detail) => places + [detail]
+    :back => places[..max(places.size - 1, 0)]
+  }
+}
+
 // The vehicle that carries out an order, or none if no such vehicle leaves from this stop.
 pub fn Stop.vehicle_for(self, order: Order) -> Vehicle? {
   claim (result is not none) == match order {
     :toward(detail) => detail.part() == @part()
     :back => self is not :terminus
+  }
+
+  // It goes one stop, either on to the place that's named or back the way that the tin came.
+  claim if result is some(vehicle) {
+    vehicle.destination() is not :on(_, _)
+      and route(vehicle.destination()) == rerouted(route(:at(self)), order)
+  }
+
+  // A train takes 3 seconds, a cart 2 and a lift 1, in either direction.
+  claim if result is some(vehicle) {
+    vehicle.trip_ticks()
+      == ticks_per_second * match (self, order) {
+        (:terminus, _) | (:station(_), :back) => 3
+        (:station(_), :toward(_)) | (:lobby(_, _), :back) => 2
+        (:lobby(_, _), :toward(_)) => 1
+      }
   }
 
   match (self, order) {
@@ -71,6 +109,12 @@ pub type Journey {
 }
   // A tin is only ever where the player's orders have put it.
   claim obeys(@place, @orders)
+  claim route(@place) == ordered_route(@orders)
+
+spec fn ordered_route(orders: [Order]) -> [Detail] {
+  order = orders.last() else return []
+  rerouted(ordered_route(orders[..orders.size - 1]), order)
+}
 
 // Where the most recent order about this part of the address sent the tin.
 spec fn last_sent(orders: [Order], part: Part) -> Detail? {
@@ -118,6 +162,7 @@ pub spec fn has_boarded(before: Journey, after: Journey, order: Order) -> Bool {
     and before.place is :at(stop)
     and after.place is :on(vehicle, ticks_left)
     and stop.vehicle_for(order) == some(vehicle)
+    and route(after.place) == rerouted(route(before.place), order)
     and ticks_left == vehicle.trip_ticks()
 }
 
