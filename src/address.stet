@@ -42,7 +42,17 @@ pub table Part | title: Str | choice: Str {
 // What an address says for one of its parts.
 pub type Detail = station(Station) | building(Building) | floor(Floor)
 
+pub spec fn Address.has(self, detail: Detail) -> Bool {
+  match detail {
+    :station(station) => station == @station
+    :building(building) => building == @building
+    :floor(floor) => floor == @floor
+  }
+}
+
 pub fn Address.detail(self, part: Part) -> Detail {
+  claim @has(result) and result.part() == part
+
   match part {
     :station => :station(@station)
     :building => :building(@building)
