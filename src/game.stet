@@ -1,11 +1,12 @@
 // The course of a day, and what the player can do in each part of it. This knows nothing about the
 // screen.
 import random
+import ./address { Detail }
 import ./city { City }
 import ./journey { Order, Stop, ticks_per_second }
 import ./report { Report }
 import ./roster { Customer, Mark, Roster, Tin, is_paintable, max_mark_size }
-import ./rush { Rush }
+import ./rush { Rush, has_sent }
 import ./week { Tally, weekdays }
 
 pub type Newcomers = List<Customer> where it.size > 0
@@ -41,6 +42,10 @@ pub type Game {
 }
   // All through a rush, every tin is in it once, under the mark that it was given.
   claim if @phase is :sorting(current) { current.carries(@roster) }
+  // In a rush, all that's ever left waiting is the first digit of a number.
+  claim if @phase is :sorting(_) {
+    @typed.is_empty() or (@typed.size == 1 and @typed[0] is '1'..='9')
+  }
   // A tin that's been marked is never dropped, marked again or given another address.
   claim every method {
     (old @roster.tins).size <= @roster.tins.size
@@ -54,6 +59,8 @@ pub fn Game.new(seed: u64) -> Game {
 }
 
 pub fn Game.paint(edit self, char: Char) {
+  require @phase is :marking(_)
+
   @refusal = none
   if u8.of(Int(char.upper_ascii())) is some(byte) and is_paintable(byte) {
     if @typed.size < max_mark_size { @typed.push(byte) } else { @refusal = :lid_full }
@@ -102,30 +109,85 @@ pub fn Game.tick(edit self) {
   }
 }
 
+// The lines of the board that the player is sorting by, or none if there's no tin in hand.
+spec fn Game.lines(self) -> [Detail]? {
+  :sorting(current) = @phase else return none
+  :at(stop) = current.journeys[try current.in_hand].place else return none
+  @city.board(match stop {
+    :terminus => :station
+    :station(_) => :building
+    :lobby(_, _) => :floor
+  })
+}
+
+// The tin in hand has been given this order, and the next number starts afresh.
+spec fn has_ordered(before: Game, after: Game, order: Order) -> Bool {
+  before.phase is :sorting(was)
+    and after.phase is :sorting(now)
+    and has_sent(was, now, order)
+    and after.typed.is_empty()
+    and after.refusal is none
+}
+
+// The tin in hand has left for the place on this line, counting from 1. If there's no such line,
+// nothing has moved.
+spec fn has_chosen(before: Game, after: Game, lines: [Detail], number: Int) -> Bool {
+  if 1 <= number <= lines.size {
+    return has_ordered(before, after, :toward(lines[number - 1]))
+  }
+
+  after.phase == before.phase and after.typed.is_empty() and after.refusal == some(:not_on_board)
+}
+
 // The tin leaves as soon as the digits can mean only one line of the board.
 pub fn Game.type_digit(edit self, digit: u8) {
   require digit.is_digit()
-
-  stop = @stop() else return
-  @refusal = none
-  @typed.push(digit)
-  could_go_on = @typed.to_int() is some(number) and 0 < number * 10 <= @city.board(stop.part()).size
-  if not could_go_on { @finish_number() }
-}
-
-pub fn Game.finish_number(edit self) {
-  stop = @stop() else return
-  number = @typed.to_int() else return
-  @typed.clear()
-  board = @city.board(stop.part())
-  if board.get(number - 1) is some(detail) {
-    @send(:toward(detail))
+  claim if (old self).lines() is some(lines) {
+    digits = old @typed.bytes + [digit]
+    number = value_of_digits(digits, 10)
+    if 1 <= number * 10 <= lines.size {
+      @phase == old @phase and @typed.bytes == digits
+    } else {
+      has_chosen(old self, self, lines, number)
+    }
   } else {
-    @refusal = :not_on_board
+    identical(self, old self)
+  }
+
+  stop = @stop() else return
+  board = @city.board(stop.part())
+  number = 10 * (@typed.to_int() else 0) + (digit - '0')
+  if 0 < number * 10 <= board.size {
+    @typed.push(digit)
+    @refusal = none
+  } else {
+    @choose_line(board, number)
   }
 }
 
+pub fn Game.finish_number(edit self) {
+  claim if (old self).lines() is some(lines) and not (old @typed).is_empty() {
+    has_chosen(old self, self, lines, value_of_digits(old @typed, 10))
+  } else {
+    identical(self, old self)
+  }
+
+  stop = @stop() else return
+  number = @typed.to_int() else return
+  @choose_line(@city.board(stop.part()), number)
+}
+
 pub fn Game.send_back(edit self) {
+  claim if old @phase is :sorting(was) and was.in_hand is some(held) {
+    if was.journeys[held].place is :at(:terminus) {
+      @phase == old @phase and @refusal == some(:at_terminus)
+    } else {
+      has_ordered(old self, self, :back)
+    }
+  } else {
+    identical(self, old self)
+  }
+
   stop = @stop() else return
   if stop is :terminus { @refusal = :at_terminus } else { @send(:back) }
 }
@@ -152,6 +214,15 @@ fn Game.next_morning(edit self) {
 // Where the player is sorting, or none if there's no tin in hand.
 fn Game.stop(self) -> Stop? {
   if @phase is :sorting(current) { current.stop() } else { none }
+}
+
+fn Game.choose_line(edit self, board: [Detail], number: Int) {
+  if board.get(number - 1) is some(detail) {
+    @send(:toward(detail))
+  } else {
+    @typed.clear()
+    @refusal = :not_on_board
+  }
 }
 
 fn Game.send(edit self, order: Order) {

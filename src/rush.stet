@@ -29,9 +29,14 @@ pub spec fn Rush.carries(self, roster: Roster) -> Bool {
     and every i in 0..@journeys.size { @journeys[i].tin == roster.tins[i] }
 }
 
+// No tin has been given an order, and there's this long until the bell.
+pub spec fn Rush.is_new(self, ticks: Int) -> Bool {
+  @ticks_left == ticks
+    and every each in @journeys { each.place == :at(:terminus) and each.orders.is_empty() }
+}
+
 pub fn Rush.new(roster: Roster, ticks: Size, edit rng: random.Rng) -> Rush {
-  claim result.carries(roster)
-  claim every each in result.journeys { each.place == :at(:terminus) and each.orders.is_empty() }
+  claim result.carries(roster) and result.is_new(ticks)
 
   journeys = roster.tins.map(tin => Journey.new(tin))
   tickets = List.filled_by(journeys.size, _ => rng.next())
@@ -62,7 +67,17 @@ fn lid_of(each: Journey) -> Lid { Lid { mark: each.tin.mark, place: each.place }
 
 pub fn Rush.lids(self) -> List<Lid> { @journeys.map(lid_of) }
 
-pub fn Rush.held(self) -> Lid? { lid_of(@journeys[try @in_hand]) }
+pub fn Rush.held(self) -> Lid? {
+  // The lid that the player reads is that of the tin which the next order will send.
+  claim match @in_hand {
+    some(index) => result is some(lid)
+      and lid.mark == @journeys[index].tin.mark
+      and lid.place == @journeys[index].place
+    none => result is none
+  }
+
+  lid_of(@journeys[try @in_hand])
+}
 
 // Where the player is sorting.
 pub fn Rush.stop(self) -> Stop? { @journeys[try @in_hand].stop() }
@@ -71,19 +86,24 @@ pub fn Rush.is_over(self) -> Bool {
   @ticks_left == 0 or @journeys.all(each => each.place is :delivered(_))
 }
 
+// The tin that was in hand has done as it was told. No other tin is touched, and no time passes.
+pub spec fn has_sent(before: Rush, after: Rush, order: Order) -> Bool {
+  before.in_hand is not none
+    and after.ticks_left == before.ticks_left
+    and after.journeys.size == before.journeys.size
+    and every i in 0..after.journeys.size {
+      if some(i) == before.in_hand {
+        has_boarded(before.journeys[i], after.journeys[i], order)
+      } else {
+        after.journeys[i] == before.journeys[i]
+      }
+    }
+}
+
 // Sends off the tin in hand, and picks up the next.
 pub fn Rush.send(edit self, order: Order) {
   require @in_hand is some(held) and @journeys[held].can_obey(order)
-
-  // The tin that was in hand does as it's told, and no other tin is touched.
-  claim @journeys.size == old @journeys.size
-  claim every i in 0..@journeys.size {
-    if some(i) == old @in_hand {
-      has_boarded((old @journeys)[i], @journeys[i], order)
-    } else {
-      @journeys[i] == (old @journeys)[i]
-    }
-  }
+  claim has_sent(old self, self, order)
 
   index = @in_hand else panic("a tin is in hand")
   here = @journeys[index].stop()
@@ -91,13 +111,18 @@ pub fn Rush.send(edit self, order: Order) {
   @in_hand = pick_up(@journeys, @tickets, here)
 }
 
+// The bell is a tick closer, and only tins on vehicles have moved. A tin that arrives never takes
+// the place of the one that the player is reading.
+pub spec fn has_ticked(before: Rush, after: Rush) -> Bool {
+  after.ticks_left == before.ticks_left - 1
+    and (before.in_hand is none or after.in_hand == before.in_hand)
+    and after.journeys.size == before.journeys.size
+    and every i in 0..after.journeys.size { has_moved_on(before.journeys[i], after.journeys[i]) }
+}
+
 pub fn Rush.tick(edit self) {
   require @ticks_left > 0
-  claim @journeys.size == old @journeys.size
-  claim every i in 0..@journeys.size { has_moved_on((old @journeys)[i], @journeys[i]) }
-
-  // A tin that arrives never takes the place of the one that the player is reading.
-  claim (old @in_hand) is none or @in_hand == old @in_hand
+  claim has_ticked(old self, self)
 
   @ticks_left -= 1
   for edit each in @journeys { each.tick() }
