@@ -129,6 +129,7 @@ fn City.new_addresses(
     floor: Floor(floor),
   })
 
+  // Each floor was drawn from those that are open.
   prove every door in addresses { door.floor <= @top_floor }
 
   rng.shuffle(edit addresses)

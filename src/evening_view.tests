@@ -2,6 +2,7 @@
 import random
 import ./address { Address, Part }
 import ./city { City }
+import ./journey { Order }
 import ./reader
 import ./roster { Mark, Roster, Tin, is_paintable, max_mark_size }
 import ./samples
@@ -24,6 +25,32 @@ fn report_on(tins: [Tin]) -> Report { Report.new(tins.map(tin => samples.travel(
 fn screen_of(report: Report, columns: Int = 80) -> Text {
   var session = ui.Session.new((columns, 80))
   session.render((edit provider) => with ui.View = edit provider { show(report) }).text()
+}
+
+test "each confusion is on the screen, with how that tin's day ended" {
+  detour: List<Order> = [:toward(:station(:kesarpur)), :back]
+  screen = screen_of(Report.new([
+    samples.travel(
+      samples.tin("KL3", :kesarwadi, :lotus_mills, 3),
+      detour + samples.orders_to(:kesarwadi, :lotus_mills, 3),
+    ),
+    samples.travel(
+      samples.tin("KP2", :kesarpur, :pearl_press, 2),
+      samples.orders_to(:kesarpur, :pearl_press, 12),
+    ),
+    samples.travel(
+      samples.tin("TS1", :tarapada, :sagar_bank, 1),
+      samples.orders_to(:tarapada, :sitar_house, 1)[..2],
+    ),
+    samples.travel(samples.tin("Z", :tulsiganj, :laxmi_mills, 7), []),
+  ]))
+  lines = screen.lines().map(line => line.trim_prefix("│").trim_suffix("│").trim())
+  expect lines[1..3] == ["Fed 1   Wrong door 1   Late 2", "Still out at the bell: TS1  Z"]
+  expect lines.filter(line => line.contains("sent to")) == [
+    "KL3 with KP2    sent to Kesarpur, not Kesarwadi (put right)",
+    "KP2             sent to floor 12, not floor 2 (wrong door)",
+    "TS1             sent to Sitar House, not Sagar Bank (late)",
+  ]
 }
 
 test "a floor number in the same place on every lid is read, whatever is around it" (

@@ -25,8 +25,17 @@ pub data Report {
   codebooks: List<Codebook>,
 }
 
+// This is a true and complete account of these journeys.
+pub spec fn Report.describes(self, journeys: [Journey]) -> Bool {
+  @fed == journeys.count(each => each.place == :delivered(each.tin.customer.address))
+    and @wrong_door == journeys.count(each => ending(each) is :wrong_door)
+    and @late == journeys.filter(each => each.place is not :delivered(_)).map(each => each.tin.mark)
+    and @confusions.map(blame) == journeys.flat_map(mistakes)
+    and every slip in @confusions { has_fair_lookalike(slip, journeys) }
+}
+
 pub fn Report.new(journeys: [Journey]) -> Report {
-  claim result.fed == journeys.count(each => each.place == :delivered(each.tin.customer.address))
+  claim result.describes(journeys)
   claim result.fed + result.wrong_door + result.late.size == journeys.size
 
   tins = journeys.map(each => each.tin)
@@ -34,8 +43,16 @@ pub fn Report.new(journeys: [Journey]) -> Report {
     fed: journeys.count(each => outcome(each) is :fed),
     wrong_door: journeys.count(each => outcome(each) is :wrong_door),
     late: journeys.filter(each => outcome(each) is :late).map(each => each.tin.mark),
-    confusions: journeys.flat_map(each => confusions(each, journeys)),
+    confusions: all_confusions(journeys),
     codebooks: Part.all.map(part => Codebook.new(tins, part)),
+  }
+}
+
+spec fn ending(journey: Journey) -> Outcome {
+  match journey.place {
+    :delivered(door) if door == journey.tin.customer.address => :fed
+    :delivered(_) => :wrong_door
+    :at(_) | :on(_, _) => :late
   }
 }
 
@@ -53,9 +70,51 @@ spec fn is_wrong(order: Order, door: Address) -> Bool {
   }
 }
 
+// What a confusion says that the player did.
+spec data Blame { mark: Mark, order: Order, wanted: Detail, outcome: Outcome }
+
+spec fn blame(slip: Confusion) -> Blame {
+  Blame { mark: slip.mark, order: :toward(slip.sent), wanted: slip.wanted, outcome: slip.outcome }
+}
+
+// The wrong orders that this tin was given, in turn.
+spec fn mistakes(journey: Journey) -> List<Blame> {
+  door = journey.tin.customer.address
+  journey.orders.filter(order => is_wrong(order, door)).map(order => Blame {
+    mark: journey.tin.mark,
+    order,
+    wanted: match order {
+      :toward(:station(_)) => :station(door.station)
+      :toward(:building(_)) => :building(door.building)
+      else => :floor(door.floor)
+    },
+    outcome: ending(journey),
+  })
+}
+
+// A mark that's named as a lookalike is on a tin that does belong where this one was sent.
+spec fn has_fair_lookalike(slip: Confusion, journeys: [Journey]) -> Bool {
+  other = slip.lookalike else return true
+  any each in journeys {
+    each.tin.mark == other and each.tin.customer.address.has(slip.sent)
+  }
+}
+
+fn all_confusions(journeys: [Journey]) -> List<Confusion> {
+  claim result.map(blame) == journeys.flat_map(mistakes)
+  claim every slip in result { has_fair_lookalike(slip, journeys) }
+
+  var slips = List<Confusion>()
+  for each in journeys { slips.append(confusions(each, journeys)) }
+
+  slips
+}
+
 fn confusions(journey: Journey, all: [Journey]) -> List<Confusion> {
   // The player is blamed once for each wrong order, and for nothing else.
   claim result.size == journey.orders.count(order => is_wrong(order, journey.tin.customer.address))
+  claim result.map(blame) == mistakes(journey)
+  claim every slip in result { has_fair_lookalike(slip, all) }
 
   mark = journey.tin.mark
   journey.orders.filter_map(order => {
@@ -73,6 +132,12 @@ fn confusions(journey: Journey, all: [Journey]) -> List<Confusion> {
 }
 
 fn lookalike(mark: Mark, sent: Detail, journeys: [Journey]) -> Mark? {
+  claim if result is some(other) {
+    any each in journeys {
+      each.tin.mark == other and each.tin.customer.address.has(sent)
+    }
+  }
+
   belonging = journeys.filter(each => each.tin.customer.address.detail(sent.part()) == sent)
   nearest = try belonging.max_by(each => likeness(mark, each.tin.mark))
   if likeness(mark, nearest.tin.mark) > 0 { nearest.tin.mark } else { none }

@@ -67,3 +67,9 @@ test "a tin that's only slow is late, and not confused" {
   report = Report.new([travel(asha, orders_to(:kesarwadi, :lotus_mills, 3)[..each(0..3)])])
   expect report == Report { ..report, fed: 0, wrong_door: 0, late: ["KL3"], confusions: [] }
 }
+
+test "a tin that's misdirected and still out at the bell is both late and confused" {
+  report = Report.new([travel(asha, orders_to(:tarapada, :lotus_mills, 3)[..each(1, 2)])])
+  expect report.late == ["KL3"] and report.wrong_door == 0
+  expect report.confusions is [only] and only.outcome is :late
+}
