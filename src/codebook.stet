@@ -13,9 +13,20 @@ pub type Codebook {
   pub readonly clues: List<Clue> = [],
 }
   // Following the clues never sends a tin the wrong way.
-  claim every tin in @tins { not misreads(@clues, tin, @part) }
+  claim every tin in @tins {
+    if reading(@clues, tin.mark) is some(place) {
+      place.part() == @part and tin.customer.address.has(place)
+    }
+  }
+
+// Where somebody who follows the clues would send a tin with this mark.
+pub spec fn reading(clues: [Clue], mark: [u8]) -> Detail? {
+  clues[try clues.find_where(clue => clue.pattern.fits(mark))].meaning
+}
 
 fn decode(clues: [Clue], mark: Str) -> Detail? {
+  claim result == reading(clues, mark)
+
   clues.first_where(clue => clue.pattern.matches(mark))?.meaning
 }
 
@@ -42,9 +53,7 @@ pub fn Codebook.new(tins: [Tin], part: Part) -> Codebook {
   claim every before: Size, after: Size {
     if part is :floor and has_two_floors(tins) and leaves_floors(tins, before, after) {
       every tin in tins {
-        if decode(result.clues, tin.mark) returns place {
-          place == some(tin.customer.address.detail(part))
-        }
+        reading(result.clues, tin.mark) == some(:floor(tin.customer.address.floor))
       }
     }
   }
@@ -74,14 +83,17 @@ fn Codebook.learn(edit self, clue: Clue) -> Bool {
 
 // The number of tins whose marks give this part of their address.
 pub fn Codebook.captured(self) -> Size {
-  claim result
-    == @tins.count(tin => decode(@clues, tin.mark) == some(tin.customer.address.detail(@part)))
+  claim result == @tins.count(
+    tin => reading(@clues, tin.mark) is some(place) and tin.customer.address.has(place)
+  )
 
   @tins.count(tin => decode(@clues, tin.mark) is not none)
 }
 
 // The marks that no clue explains.
 pub fn Codebook.unread(self) -> List<Mark> {
+  claim result == @tins.map(tin => tin.mark).filter(mark => reading(@clues, mark) is none)
+
   @tins.map(tin => tin.mark).filter(mark => decode(@clues, mark) is none)
 }
 
@@ -116,7 +128,7 @@ fn floor_spot(tins: [Tin]) -> Spot? {
 fn floor_clues(tins: [Tin], spot: Spot) -> List<Clue> {
   proved require spot is :between(before, after) and leaves_floors(tins, before, after)
   claim every tin in tins {
-    decode(result, tin.mark) == some(tin.customer.address.detail(:floor))
+    reading(result, tin.mark) == some(:floor(tin.customer.address.floor))
   }
 
   var clues = List<Clue>()

@@ -26,7 +26,21 @@ pub fn Pattern.direction(self) -> Int {
   }
 }
 
+// Whether a mark really has this pattern.
+pub spec fn Pattern.fits(self, mark: [u8]) -> Bool {
+  match @spot {
+    :number => mark.filter(byte => '0' <= byte <= '9') == @text.bytes
+    :from_start(skipped) => appears_at(mark, @text, skipped)
+    :from_end(skipped) => appears_at(mark, @text, mark.size - skipped - @text.size)
+    :anywhere => any start in 0..=mark.size { appears_at(mark, @text, start) }
+    :between(before, after) =>
+      mark.size == before + @text.size + after and appears_at(mark, @text, before)
+  }
+}
+
 pub fn Pattern.matches(self, mark: Str) -> Bool {
+  claim result == @fits(mark)
+
   match @spot {
     :number => digits(mark) == @text
     :from_start(skipped) => skipped <= mark.size and mark.bytes[skipped..].starts_with(@text)
