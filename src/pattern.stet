@@ -1,4 +1,6 @@
 // Things that several marks can have in common, such as starting with K.
+part proofs/pattern
+
 import ./roster { Mark }
 
 pub type Spot =
@@ -8,7 +10,7 @@ pub type Spot =
   | anywhere
   | between(before: Size, after: Size)  // all but this many characters at the start and the end
 
-pub data Pattern { spot: Spot, text: Text }
+pub data Pattern { spot: Spot, text: Text } where text.is_ascii()
 
 // Where a pattern looks, apart from what it looks for. A number can have any size.
 pub data Shape { spot: Spot, size: Size? }
@@ -52,8 +54,33 @@ pub fn Pattern.matches(self, mark: Str) -> Bool {
   }
 }
 
-// A dot stands for any one character, and an ellipsis for any number of them.
+// The screen's legend: "· is any character, and … is any run of them."
+spec fn reads_as(title: [u8], mark: [u8]) -> Bool {
+  decreases title.size + mark.size
+
+  if title.is_empty() { return mark.is_empty() }
+  if title.starts_with("…") {
+    return reads_as(title["…".size..], mark) or (mark.size > 0 and reads_as(title, mark[1..]))
+  }
+
+  if mark.is_empty() { return false }
+  if title.starts_with("·") { return reads_as(title["·".size..], mark[1..]) }
+  title[0] == mark[0] and reads_as(title[1..], mark[1..])
+}
+
 pub fn Pattern.title(self) -> Text {
+  // By the legend, it stands for just the marks that have the pattern. A number on its own has a
+  // legend of its own.
+  claim if @spot is :number {
+    result == @text
+  } else {
+    every mark: Mark { reads_as(result, mark) == @fits(mark) }
+  } by {
+    prove every mark: Mark { @spot is :number or reads_as(result, mark) == @fits(mark) } by {
+      reads_title(self, mark)
+    }
+  }
+
   match @spot {
     :number => @text
     :from_start(skipped) => "{"·".repeat(skipped)}{@text}…"
