@@ -18,6 +18,12 @@ pub type Codebook {
       place.part() == @part and tin.customer.address.has(place)
     }
   }
+  // If every lid has its floor number in the same place, the clues give every tin its floor.
+  claim if @part is :floor and spells_floors(@tins) {
+    every tin in @tins {
+      reading(@clues, tin.mark) == some(:floor(tin.customer.address.floor))
+    }
+  }
 
 // Where somebody who follows the clues would send a tin with this mark.
 pub spec fn reading(clues: [Clue], mark: [u8]) -> Detail? {
@@ -46,17 +52,12 @@ spec fn has_two_floors(tins: [Tin]) -> Bool {
   any tin in tins { tin.customer.address.floor != tins[0].customer.address.floor }
 }
 
+spec fn spells_floors(tins: [Tin]) -> Bool {
+  has_two_floors(tins) and any before: Size, after: Size { leaves_floors(tins, before, after) }
+}
+
 pub fn Codebook.new(tins: [Tin], part: Part) -> Codebook {
   claim result.tins == tins and result.part == part
-
-  // If every lid has its floor number in the same place, the clues give every tin its floor.
-  claim every before: Size, after: Size {
-    if part is :floor and has_two_floors(tins) and leaves_floors(tins, before, after) {
-      every tin in tins {
-        reading(result.clues, tin.mark) == some(:floor(tin.customer.address.floor))
-      }
-    }
-  }
 
   if part is :floor and floor_spot(tins) is some(spot) {
     return Codebook { part, tins, clues: floor_clues(tins, spot) }
@@ -86,6 +87,7 @@ pub fn Codebook.captured(self) -> Size {
   claim result == @tins.count(
     tin => reading(@clues, tin.mark) is some(place) and tin.customer.address.has(place)
   )
+  claim if @part is :floor and spells_floors(@tins) { result == @tins.size }
 
   @tins.count(tin => decode(@clues, tin.mark) is not none)
 }

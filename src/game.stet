@@ -40,8 +40,7 @@ pub type Game {
   pub readonly typed: Text = "",
   pub readonly refusal: Refusal? = none,
 }
-  // All through a rush, every tin is in it once, under the mark that it was given.
-  claim if @phase is :sorting(current) { current.carries(@roster) }
+  claim has_every_tin(@phase, @roster)
   // In a rush, all that's ever left waiting is the first digit of a number.
   claim if @phase is :sorting(_) {
     @typed.is_empty() or (@typed.size == 1 and @typed[0] is '1'..='9')
@@ -51,6 +50,19 @@ pub type Game {
     (old @roster.tins).size <= @roster.tins.size
       and every i in 0..(old @roster.tins).size { @roster.tins[i] == (old @roster.tins)[i] }
   }
+
+// All through a rush, every tin is in it once, under the mark that it was given. The evening's
+// report then accounts for them all, and reads the code from them all.
+spec fn has_every_tin(phase: Phase, roster: Roster) -> Bool {
+  match phase {
+    :sorting(current) => current.carries(roster)
+    :evening(summary) => {
+      summary.fed + summary.wrong_door + summary.late.size == roster.tins.size
+        and summary.reads(roster.tins)
+    }
+    :marking(_) | :ready | :payday => true
+  }
+}
 
 pub fn Game.new(seed: u64) -> Game {
   var rng = random.new(seed), city = City.new(edit rng)
@@ -232,7 +244,7 @@ fn Game.send(edit self, order: Order) {
 }
 
 fn Game.enter(edit self, take phase: Phase) {
-  proved require if phase is :sorting(current) { current.carries(@roster) }
+  proved require has_every_tin(phase, @roster)
 
   @phase = phase
   @typed.clear()

@@ -3,7 +3,7 @@
 import ./address { Address, Detail, Part }
 import ./codebook { Codebook }
 import ./journey { Journey, Order }
-import ./roster { Mark }
+import ./roster { Mark, Tin }
 
 pub type Outcome = fed | wrong_door | late
 
@@ -32,6 +32,16 @@ pub spec fn Report.describes(self, journeys: [Journey]) -> Bool {
     and @late == journeys.filter(each => each.place is not :delivered(_)).map(each => each.tin.mark)
     and @confusions.map(blame) == journeys.flat_map(mistakes)
     and every slip in @confusions { has_fair_lookalike(slip, journeys) }
+    and @reads(journeys.map(each => each.tin))
+}
+
+// There's a codebook for each part of an address, and each is read from all of these tins.
+pub spec fn Report.reads(self, tins: [Tin]) -> Bool {
+  @codebooks is [stations, buildings, floors]
+    and stations.part is :station
+    and buildings.part is :building
+    and floors.part is :floor
+    and every book in @codebooks { book.tins == tins }
 }
 
 pub fn Report.new(journeys: [Journey]) -> Report {
@@ -39,12 +49,18 @@ pub fn Report.new(journeys: [Journey]) -> Report {
   claim result.fed + result.wrong_door + result.late.size == journeys.size
 
   tins = journeys.map(each => each.tin)
+  codebooks = Part.all.map(part => Codebook.new(tins, part))
+  prove codebooks.size == 3
+  prove codebooks[0].part is :station
+    and codebooks[1].part is :building
+    and codebooks[2].part is :floor
+  prove every book in codebooks { book.tins == tins }
   Report {
     fed: journeys.count(each => outcome(each) is :fed),
     wrong_door: journeys.count(each => outcome(each) is :wrong_door),
     late: journeys.filter(each => outcome(each) is :late).map(each => each.tin.mark),
     confusions: all_confusions(journeys),
-    codebooks: Part.all.map(part => Codebook.new(tins, part)),
+    codebooks,
   }
 }
 
