@@ -6,7 +6,7 @@ import ./city { City }
 import ./journey { Order, Stop, ticks_per_second }
 import ./report { Report }
 import ./roster { Customer, Mark, Roster, Tin, is_paintable, max_mark_size }
-import ./rush { Rush, has_sent }
+import ./rush { Rush, has_sent, has_ticked }
 import ./week { Tally, weekdays }
 
 pub type Newcomers = List<Customer> where it.size > 0
@@ -49,6 +49,18 @@ pub type Game {
   claim every method {
     (old @roster.tins).size <= @roster.tins.size
       and every i in 0..(old @roster.tins).size { @roster.tins[i] == (old @roster.tins)[i] }
+  }
+  // Only the sorting keys and the clock touch a rush, and each has a claim on exactly what it does.
+  claim every pub method except [type_digit, finish_number, send_back, tick] {
+    if old @phase is :sorting(_) { @phase == old @phase }
+  }
+  claim every pub method except [start_rush] {
+    if @phase is :sorting(_) { old @phase is :sorting(_) }
+  }
+  // The boards are only renumbered overnight, and only then does the day or the week's tally
+  // change.
+  claim every pub method except [end_day, start_week] {
+    @city == old @city and @day == old @day and @tallies == old @tallies
   }
 
 // All through a rush, every tin is in it once, under the mark that it was given. The evening's
@@ -110,11 +122,29 @@ pub fn Game.ticks_allowed(self) -> Size {
 
 pub fn Game.start_rush(edit self) {
   require @phase is :ready
+  claim @phase is :sorting(current) and current.is_new(@ticks_allowed())
 
   @enter(:sorting(Rush.new(@roster, @ticks_allowed(), edit @rng)))
 }
 
+spec fn has_ended(current: Rush) -> Bool {
+  current.ticks_left == 0 or every each in current.journeys { each.place is :delivered(_) }
+}
+
 pub fn Game.tick(edit self) {
+  // A rush goes on until the bell or the last delivery, and the report is on how it stood then.
+  claim if old @phase is :sorting(was) {
+    match @phase {
+      :sorting(now) => has_ticked(was, now) and not has_ended(now) and @typed == old @typed
+      :evening(summary) => any last: Rush {
+        has_ticked(was, last) and has_ended(last) and summary.describes(last.journeys)
+      }
+      :marking(_) | :ready | :payday => false
+    }
+  } else {
+    identical(self, old self)
+  }
+
   if edit @phase is :sorting(current) {
     current.tick()
     if current.is_over() { @enter(:evening(Report.new(current.journeys))) }
