@@ -15,6 +15,32 @@ pub type App { game: Game, is_paused: Bool = true }
 pub fn App.new(seed: u64) -> App { App { game: Game.new(seed) } }
 
 pub fn App.show(edit self) {
+  // A pause hides the game, and leaves it as it was.
+  claim if old @is_paused { identical(@game, old @game) and view.show never called }
+
+  // No tin is given an order without its key, and the clock only runs on its timer.
+  claim before Game.type_digit(_, digit) {
+    last ui.is_pressed(key) returned true and key == :char(Char(digit))
+  }
+
+  claim before Game.finish_number(_) { last ui.is_pressed(key) returned true and key == :enter }
+  claim before Game.send_back(_) {
+    last ui.is_pressed(key) returned true and key is :char('b' | 'B')
+  }
+
+  claim before Game.tick(_) { last ui.every(_, period) returned true and period == 100ms }
+
+  // The screens have no other way to change a rush, and none to lose a tin or its mark.
+  claim if old @game.phase is :sorting(_) {
+    @game.phase == old @game.phase
+      or Game.type_digit called
+      or Game.finish_number called
+      or Game.send_back called
+      or Game.tick called
+  }
+
+  claim (old @game.roster.tins).is_prefix_of(@game.roster.tins)
+
   ui.with_size((columns, rows) => {
     if columns < min_columns or rows < min_rows {
       ui.text(
