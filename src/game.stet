@@ -41,6 +41,9 @@ pub type Game {
   pub readonly refusal: Refusal? = none,
 }
   claim has_every_tin(@phase, @roster)
+  // No customer has an address that their tin couldn't be sent to.
+  claim every tin in @roster.tins { @city.serves(tin.customer.address) }
+  claim can_serve_newcomers(@phase, @city)
   // In a rush, all that's ever left waiting is the first digit of a number.
   claim if @phase is :sorting(_) {
     @typed.is_empty() or (@typed.size == 1 and @typed[0] is '1'..='9')
@@ -50,6 +53,7 @@ pub type Game {
     (old @roster.tins).size <= @roster.tins.size
       and every i in 0..(old @roster.tins).size { @roster.tins[i] == (old @roster.tins)[i] }
   }
+  claim every pub method except [finish_mark] { @roster.tins == old @roster.tins }
   // Only the sorting keys and the clock touch a rush, and each has a claim on exactly what it does.
   claim every pub method except [type_digit, finish_number, send_back, tick] {
     if old @phase is :sorting(_) { @phase == old @phase }
@@ -73,6 +77,14 @@ spec fn has_every_tin(phase: Phase, roster: Roster) -> Bool {
         and summary.reads(roster.tins)
     }
     :marking(_) | :ready | :payday => true
+  }
+}
+
+spec fn can_serve_newcomers(phase: Phase, city: City) -> Bool {
+  if phase is :marking(newcomers) {
+    every customer in newcomers { city.serves(customer.address) }
+  } else {
+    true
   }
 }
 
@@ -100,6 +112,22 @@ pub fn Game.erase(edit self) {
 
 // Puts what's been typed on the customer's lid for good, and goes on to the next customer.
 pub fn Game.finish_mark(edit self) {
+  // Any mark that isn't taken is accepted, for the customer at the door, who then leaves.
+  claim if old @phase is :marking(newcomers) {
+    if Mark.of(old @typed) is some(mark)
+        and not (old @roster).is_taken(mark, newcomers[0].address) {
+      @roster.tins == old @roster.tins + [Tin { customer: newcomers[0], mark }]
+        and @typed.is_empty()
+        and if @phase is :marking(rest) {
+          rest == newcomers[1..]
+        } else {
+          @phase is :ready and newcomers.size == 1
+        }
+    } else {
+      @roster.tins == old @roster.tins and @phase == old @phase and @refusal is not none
+    }
+  }
+
   :marking(newcomers) = @phase else panic("tins are only marked in the morning")
   mark = Mark.of(@typed) else {
     @refusal = :lid_blank
@@ -274,7 +302,7 @@ fn Game.send(edit self, order: Order) {
 }
 
 fn Game.enter(edit self, take phase: Phase) {
-  proved require has_every_tin(phase, @roster)
+  proved require has_every_tin(phase, @roster) and can_serve_newcomers(phase, @city)
 
   @phase = phase
   @typed.clear()

@@ -21,12 +21,13 @@ pub fn Roster.new() -> Roster { Roster {} }
 
 pub data MarkTaken {}
 
-pub fn Roster.add(edit self, tin: Tin) {
-  // A mark is refused only if it's on a tin that goes somewhere else.
-  claim fails == (old @tins).any(other => {
-    other.mark == tin.mark and other.customer.address != tin.customer.address
-  })
+// A mark is taken only if it's on a tin that goes somewhere else.
+pub spec fn Roster.is_taken(self, mark: Mark, door: Address) -> Bool {
+  any other in @tins { other.mark == mark and other.customer.address != door }
+}
 
+pub fn Roster.add(edit self, tin: Tin) {
+  claim fails == (old self).is_taken(tin.mark, tin.customer.address)
   claim @tins == if succeeds { old @tins + [tin] } else { old @tins }
 
   for other in @tins {
