@@ -42,3 +42,5 @@
   number on its own is all of a mark's digits, and a report that has one says so.
 - A clue is on one line, from the start of its pattern to the end of its place's name, at any width.
 - A week runs from Monday to Saturday, and pays Rs 50 for each lunch at the right door.
+- Your name on payday goes by the share of the week's lunches that you fed, rounded down: Legend of
+  the Line for all, Head Carrier from 90%, Steady Hand from 75%, Apprentice from 50%, or Lucky Dip.

@@ -144,6 +144,9 @@ pub fn Game.finish_mark(edit self) {
 
 // The time for each tin shrinks through the first week.
 pub fn Game.ticks_allowed(self) -> Size {
+  // However long the game goes on, there's half a minute and 7 seconds a tin.
+  claim result >= (30 + 7 * @roster.tins.size) * ticks_per_second
+
   seconds_per_tin = max(14 - @day, 7)
   (30 + seconds_per_tin * @roster.tins.size) * ticks_per_second
 }
@@ -263,6 +266,17 @@ pub fn Game.send_back(edit self) {
 }
 
 pub fn Game.end_day(edit self) {
+  // The day counts once towards the week, for just the lunches that its report says were fed.
+  claim if old @phase is :evening(summary) {
+    @tallies == old @tallies + [Tally { fed: summary.fed, tins: @roster.tins.size }]
+  }
+
+  claim if @tallies.size == 6 {
+    @phase is :payday and @day == old @day
+  } else {
+    @phase is :marking(newcomers) and newcomers.size == 4 and @day == old @day + 1
+  }
+
   :evening(summary) = @phase else panic("a day ends in the evening")
   @tallies.push(Tally { fed: summary.fed, tins: @roster.tins.size })
   if @tallies.size == weekdays.size { @enter(:payday) } else { @next_morning() }
@@ -270,6 +284,8 @@ pub fn Game.end_day(edit self) {
 
 pub fn Game.start_week(edit self) {
   require @phase is :payday
+  claim @tallies.is_empty() and @day == old @day + 1
+  claim @phase is :marking(newcomers) and newcomers.size == 4
 
   @tallies.clear()
   @next_morning()

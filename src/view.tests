@@ -31,9 +31,13 @@ fn Player.wait(edit self, time: Duration) -> Text {
   screen
 }
 
-// Marks today's new tins with serial numbers, and starts the rush.
-fn Player.start_rush(edit self) -> Text {
+// Marks today's new tins with serial numbers.
+fn Player.mark_tins(edit self) {
   while @game.phase is :marking(_) { _ = @press("#{@game.roster.tins.size}\r") }
+}
+
+fn Player.start_rush(edit self) -> Text {
+  @mark_tins()
   @press(" ")
 }
 
@@ -175,6 +179,31 @@ test "the clock runs down to the bell" {
   expect player.start_rush().contains("Lunch bell in 1:22")
   expect player.wait(81s).contains("Lunch bell in 0:01")
   expect player.wait(1s).contains("Still out at the bell: #0  #1  #2  #3")
+}
+
+test "each day's rush lasts as long as the rules and the screen say" {
+  // 30 seconds, plus 13 a tin on the first day and one less each day, down to 7.
+  allowed = [
+    (82, "1:22"),
+    (126, "2:06"),
+    (162, "2:42"),
+    (190, "3:10"),
+    (210, "3:30"),
+    (222, "3:42"),
+    (226, "3:46"),
+    (254, "4:14"),
+    (282, "4:42"),
+  ]
+  var player = Player.new()
+  for (seconds, clock) in allowed {
+    player.mark_tins()
+    expect player.press("").contains("You have {clock} until the lunch bell.")
+    expect player.press(" ").contains("Lunch bell in {clock}")
+    for _ in 1..seconds * 10 { player.game.tick() }
+    expect player.press("").contains("Lunch bell in 0:01")
+    expect player.wait(100ms).contains("Evening report")
+    if player.press(" ").contains("Payday") { _ = player.press(" ") }
+  }
 }
 
 test "the map shows a tin on the line of the train that it was put on" {
@@ -322,6 +351,29 @@ test "a perfect week is paid in full, and the next one counts afresh with the sa
   expect player.press(" ").contains("Monday, week 2")
   player.idle_days(6)
   expect player.press("").contains("You fed 0 of 228") and player.game.roster.tins[..24] == tins
+}
+
+test "payday pays nothing for a wrong door or a late tin, and shows each day's score" {
+  var player = Player.new()
+  player.idle_days(1)
+  for _ in 2..=6 {
+    _ = player.start_rush()
+    doors = player.addresses()
+    player.sort_all((index, part) => {
+      if index > 1 or part is not :floor { return doors[index].detail(part) }
+      :floor(if doors[index].floor == 1 { 2 } else { 1 })
+    })
+
+    expect player.wait(1s).contains("Wrong door 2   Late 0")
+    _ = player.press(" ")
+  }
+
+  screen = player.press("")
+  expect screen.contains("You fed 70 of 84, and earned Rs 3,500.")
+  expect screen.contains("Steady Hand")
+  for index, score in ["0 of 4", "6 of 8", "10 of 12", "14 of 16", "18 of 20", "22 of 24"] {
+    expect screen.lines().any(line => line.contains(weekdays[index]) and line.contains(" {score} "))
+  }
 }
 
 test "once there's a tenth floor, a 1 waits for another digit or Enter" {

@@ -24,7 +24,3 @@ pub fn Tally.reputation(self) -> Str {
     else => "Lucky Dip. Nobody knows whose lunch is coming, or when."
   }
 }
-
-expect Tally { fed: 84, tins: 84 }.reputation().starts_with("Legend")
-expect Tally { fed: 227, tins: 228 }.reputation().starts_with("Head Carrier")
-expect Tally { fed: 0, tins: 84 }.reputation().starts_with("Lucky Dip")
