@@ -1,3 +1,7 @@
+import random
+import extra/tui { Frame }
+import ./game { game_on, with_other_customers }
+
 const start_rush = " a\rb\rc\rd\r "
 
 // Types the keys, lets this many tenths of a second pass, and returns the text on the screen.
@@ -56,4 +60,100 @@ test "the same seed and keys give the same game, whatever the keys are" (
   }
 
   expect screens[0] == screens[1]
+}
+
+// Two games that differ only in who the marked tins are for, each on a terminal of its own.
+type Twins { apps: [App; 2], sessions: [ui.Session; 2], seen: Text = "" }
+
+fn Twins.new(game: Game, size: (Int, Int), edit rng: random.Rng) -> Twins {
+  other = with_other_customers(game, edit rng)
+  Twins {
+    apps: [App { game, is_paused: false }, App { game: other, is_paused: false }],
+    sessions: [ui.Session.new(size), ui.Session.new(size)],
+  }
+}
+
+// Does the same to both, and expects the same character in the same style in every cell.
+fn Twins.press(edit self, keys: Str, time: Duration = 0s) {
+  var frames = List<Frame>()
+  for index in 0..2 {
+    edit app = @apps[index]
+    edit session = @sessions[index]
+    session.advance(time)
+    session.send_keys(keys, uses_alt: false)
+    frames.push(session.render((edit provider) => with ui.View = edit provider { app.show() }))
+  }
+
+  if @apps.all(app => app.game.phase is :evening(_)) { return }
+  expect frames[0].runs() == frames[1].runs()
+  @seen.add(frames[0].text())
+}
+
+// Lets time pass without drawing.
+fn Twins.skip(edit self, ticks: Int) {
+  for edit app in @apps {
+    for _ in 0..ticks { app.game.tick() }
+  }
+}
+
+// The keys that send the tin in hand the right way, if there's one in hand.
+fn right_keys(game: Game) -> Text? {
+  :sorting(current) = game.phase else return none
+  part = (try current.stop()).part()
+  door = current.journeys[try current.in_hand].tin.customer.address
+  line = 1 + try game.city.board(part).find(door.detail(part))
+  "{line}\r"
+}
+
+// Plays a day for twins, mostly as suits the first one, so that the other makes many mistakes. It
+// ends with a wait for the bell. Returns the text of every screen before the evening.
+fn play_twins(day: Int, seed: u64, size: (Int, Int)) -> Text {
+  var rng = random.new(seed), twins = Twins.new(game_on(day, seed), size, edit rng)
+  for mark in ["a", "b", "c", "d"] {
+    twins.press(mark)
+    twins.press("\r")
+
+    // From now on, this customer's address is a secret too.
+    twins.apps[1].game = with_other_customers(twins.apps[0].game, edit rng)
+  }
+
+  twins.press("")
+  twins.press(" ")
+  slips: List<Text> = ["0", "1", "2", "9", "b", "\r", "\x7f", "\x1b"]
+  while twins.apps[0].game.phase is :sorting(current)
+      and current.journeys.count(each => each.place is :at(_) | :on(_, _)) > 2 {
+    if twins.apps[0].is_paused { twins.press(" ") }
+    if rng.below(3) > 0 and right_keys(twins.apps[0].game) is some(keys) {
+      twins.press(keys, 100ms)
+    } else {
+      twins.press(slips[rng.below(slips.size)], 100ms)
+      twins.skip(rng.below(10))
+    }
+  }
+
+  if twins.apps[0].is_paused { twins.press(" ") }
+  while twins.apps[0].game.phase is :sorting(_) {
+    twins.skip(90)
+    twins.press("")
+  }
+
+  twins.seen
+}
+
+test "no screen before the evening depends on the address of a tin that's been marked" (
+  seed: u64,
+  day: u8,
+  larger: (u8, u8),
+) {
+  _ = play_twins(1 + day % 5, seed, (80 + larger.0 % 40, 24 + larger.1 % 16))
+}
+
+test "the twins are compared in the morning, in a pause, and in every state of the rush" {
+  seen = play_twins(9, 1, (80, 24))
+  cues = [
+    "Your marks", "Today's trains", "Which train?", "Which cart?", "Which floor?", "Another digit",
+    "isn't on the board", "can't go back", "Catch your breath", "◂", "▸", "Lifts 1", "Doors 1",
+    "q quit", "Lunch bell in 0:0",
+  ]
+  expect cues.filter(cue => not seen.contains(cue)) == []
 }
