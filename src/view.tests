@@ -1,7 +1,8 @@
 // These tests play the game by its keys, and read its screen.
 import random
 import extra/tui { Run }
-import ./address { Address, Detail, Part }
+import ./address { Address, Building, Detail, Floor, Part, Station }
+import ./game { game_on }
 import ./reader
 import ./roster { Mark, Roster }
 import ./samples
@@ -154,6 +155,57 @@ test "tins go where the keys send them, right or wrong" (seed: u64, picks: [(u8,
   }
 }
 
+// The mark on the lid that's on the desk.
+fn lid_on(screen: Str) -> Text {
+  below = screen.cut_text("╭───┴───────┴───╮").1 else panic("there's no tin")
+  below.lines()[1].split_text("│").list()[2].replace(" ", "")
+}
+
+test "the desk shows the tin that the next key sends, and the stop that it's at" (seed: u64) {
+  var player = Player.new(seed)
+  _ = player.start_rush()
+  for _ in 0..12 {
+    while player.rush().in_hand is none { player.game.tick() }
+    screen = player.press("")
+    journeys = player.rush().journeys
+    shown = journeys.find_where(each => each.tin.mark == lid_on(screen)) else panic("no such mark")
+    expect screen.contains(match journeys[shown].place {
+      :at(:station(station)) => "╭ {station.title} station ─"
+      :at(:lobby(station, building)) => "╭ {building.title}, {station.title} ─"
+      else => "╭ The terminus ─"
+    })
+
+    _ = player.press("{1 + shown % 2}")
+    expect player.rush().journeys[shown].orders.size == journeys[shown].orders.size + 1
+  }
+}
+
+test "when the boards are full, each place has a number on the screen that leads there" {
+  var player = Player { ..Player.new(), game: game_on(9, each(1, 2)) }
+  _ = player.start_rush()
+  doors = List.filled_by(36, index => Address {
+    station: Station.all[index % 9],
+    building: Building.all[index / 4],
+    floor: Floor(1 + index % 18),
+  })
+
+  player.sort_all((index, part) => doors[index].detail(part))
+  for index, journey in player.rush().journeys {
+    expect journey.place is :delivered(door) | :on(:lift(door), _) and door == doors[index]
+  }
+}
+
+test "the boards shown before the rush have the numbers that work in it" {
+  var player = Player { ..Player.new(), game: game_on(each(1, 9), 1) }
+  player.mark_tins()
+  screen = player.press("")
+  for part in [Part.station, Part.building] {
+    for index, place in player.game.city.board(part) {
+      expect screen.contains(" {index + 1} {place.title()} ")
+    }
+  }
+}
+
 test "a key that names no vehicle sends nothing" {
   var player = Player.new()
   _ = player.start_rush()
@@ -214,6 +266,27 @@ test "the map shows a tin on the line of the train that it was put on" {
   player.send_to(station)
   expect player.wait(1500ms).contains("══════════{mark}▸════════ {station.title()}")
   expect player.wait(1500ms).contains("═ {station.title().pad_end(11)} ▪ ")
+}
+
+test "the map counts a tin under each heading in turn, on its way out and back" {
+  var player = Player.new()
+  _ = player.start_rush()
+  legs = [
+    ("1", "Trains", "Stations"),
+    ("1", "Carts", "Lobbies"),
+    ("b", "Carts", "Stations"),
+    ("b", "Trains", "Terminus"),
+    ("2", "Trains", "Stations"),
+    ("2", "Carts", "Lobbies"),
+  ]
+  for (key, vehicles, stops) in legs {
+    expect player.press(key.repeat(4)).contains("{vehicles} 4")
+    expect player.wait(3s).contains("{stops} 4")
+  }
+
+  expect player.press("111").contains("Lifts 3")
+  screen = player.wait(1s)
+  expect screen.contains("Lobbies 1") and screen.contains("Doors 3")
 }
 
 test "whatever keys are pressed, the map accounts for every tin" (choices: List<u8>) {
