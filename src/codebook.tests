@@ -59,6 +59,42 @@ test "random marks get little credit by luck" {
   expect total < 20 * 24 * 3 / 10
 }
 
+test "every clue is true of at least three quarters of its place's marks" (
+  seed: u64,
+  days: u8,
+  sloppiness: u8,
+) {
+  // Each character follows a code, except when the player slips.
+  var rng = random.new(seed)
+  tins = marked(1 + days % 6, seed, (door, _) => {
+    [Int(door.station), Int(door.building), door.floor]
+      .map(
+        number => "{letter(if rng.below(10) < sloppiness % 8 { rng.below(19) } else { number })}"
+      )
+      .join("")
+  })
+
+  for part in Part.all {
+    for clue in Codebook.new(tins, part).clues {
+      here = tins.filter(each => each.customer.address.detail(part) == clue.meaning)
+      marks = Set.of(here.map(each => each.mark))
+      expect marks.size > 0
+      expect 4 * marks.count(mark => clue.pattern.matches(mark)) >= 3 * marks.size
+    }
+  }
+}
+
+test "a pattern that's on three marks of four is a clue, and on two of three isn't" {
+  tins = [
+    tin("XY", :kesarwadi, :lotus_mills, 1),
+    tin("KA", :kesarwadi, :lotus_mills, 2),
+    tin("KB", :kesarwadi, :lotus_mills, 3),
+    tin("KC", :kesarwadi, :lotus_mills, 4),
+  ]
+  expect Codebook.new(tins, :station).summary() == "K…=Kesarwadi"
+  expect Codebook.new(tins[..3], :station).clues.is_empty()
+}
+
 test "an initial that two stations share captures neither" {
   book = Codebook.new(
     [

@@ -1,6 +1,6 @@
 // A day's rush: all the tins' journeys, the tin in the player's hand, and the time until lunch.
 import random
-import ./journey { Journey, Order, Place, Stop, has_boarded, has_moved_on }
+import ./journey { Journey, Order, Place, Stop, has_boarded, has_moved_on, route }
 import ./roster { Mark, Roster }
 
 pub type Rush {
@@ -43,14 +43,35 @@ pub fn Rush.new(roster: Roster, ticks: Size, edit rng: random.Rng) -> Rush {
   Rush { journeys, tickets, in_hand: pick_up(journeys, tickets, none), ticks_left: ticks }
 }
 
-// Chooses the next tin to sort. The player clears the stop that they're at, and then goes to one
-// of those nearest the terminus.
+// The player clears the stop that they're at, and then goes to one of those nearest the terminus.
+spec fn is_next_stop(journeys: [Journey], in_hand: Size?, here: Stop?) -> Bool {
+  held = in_hand else return true
+  chosen = journeys.get(held)?.place else return false
+  is_staying = chosen is :at(stop) and some(stop) == here
+  is_staying or every each in journeys {
+    if each.place is :at(stop) {
+      some(stop) != here and route(chosen).size <= route(each.place).size
+    }
+  }
+}
+
+// Chooses the next tin to sort.
 fn pick_up(journeys: [Journey], tickets: [u64], here: Stop?) -> Size? {
   require tickets.size == journeys.size
-  claim is_fair_pick(journeys, result)
+  claim is_fair_pick(journeys, result) and is_next_stop(journeys, result, here)
 
   var best: (Size, (Bool, Int, u64))? = none
   for index, each in journeys {
+    invariant if best is some((held, turn)) {
+      held < index
+        and journeys[held].place is :at(stop)
+        and turn.0 == (some(stop) != here)
+        and turn.1 == Int(stop.part())
+        and is_next_stop(journeys[..index], held, here)
+    } else {
+      every i in 0..index { journeys[i].place is not :at(_) }
+    }
+
     :at(stop) = each.place else continue
     turn = (some(stop) != here, Int(stop.part()), tickets[index])
     if best is some((_, best_turn)) and best_turn <= turn { continue }
@@ -104,6 +125,7 @@ pub spec fn has_sent(before: Rush, after: Rush, order: Order) -> Bool {
 pub fn Rush.send(edit self, order: Order) {
   require @in_hand is some(held) and @journeys[held].can_obey(order)
   claim has_sent(old self, self, order)
+  claim is_next_stop(@journeys, @in_hand, (old self).stop())
 
   index = @in_hand else panic("a tin is in hand")
   here = @journeys[index].stop()
@@ -123,6 +145,7 @@ pub spec fn has_ticked(before: Rush, after: Rush) -> Bool {
 pub fn Rush.tick(edit self) {
   require @ticks_left > 0
   claim has_ticked(old self, self)
+  claim if (old @in_hand) is none { is_next_stop(@journeys, @in_hand, none) }
 
   @ticks_left -= 1
   for edit each in @journeys { each.tick() }
