@@ -30,6 +30,12 @@ pub fn App.show(edit self) {
 
   claim before Game.tick(_) { last ui.every(_, period) returned true and period == 100ms }
 
+  // Nor does one key or one beat of the timer count twice.
+  claim before Game.type_digit(_, digit) { not Game.type_digit(_, digit) called }
+  claim Game.finish_number.calls.size <= 1
+  claim Game.send_back.calls.size <= 1
+  claim Game.tick.calls.size <= 1
+
   // The screens have no other way to change a rush, and none to lose a tin or its mark.
   claim if old @game.phase is :sorting(_) {
     @game.phase == old @game.phase

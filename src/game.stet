@@ -53,7 +53,11 @@ pub type Game {
     (old @roster.tins).size <= @roster.tins.size
       and every i in 0..(old @roster.tins).size { @roster.tins[i] == (old @roster.tins)[i] }
   }
-  claim every pub method except [finish_mark] { @roster.tins == old @roster.tins }
+  // A customer stays at the door until their tin is marked, and no tin is added in any other way.
+  claim every pub method except [finish_mark] {
+    @roster.tins == old @roster.tins
+      and if old @phase is :marking(_) { @phase == old @phase } else { true }
+  }
   // Only the sorting keys and the clock touch a rush, and each has a claim on exactly what it does.
   claim every pub method except [type_digit, finish_number, send_back, tick] {
     if old @phase is :sorting(_) { @phase == old @phase }
