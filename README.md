@@ -39,27 +39,57 @@ The rest of the score is a guess from the patterns in your marks, which can miss
 credit a lucky one.
 
 ## What's proved
-- Two tins with different destinations never carry the same mark, and a mark counts as taken only
-  if it's on a tin that goes elsewhere. A tin's mark and address never change.
-- All through a rush, every marked tin is in it once: on one vehicle, at one stop or delivered.
+**Marks**
+- Two tins with different destinations never carry the same mark, and a tin's mark and address
+  never change. Any mark that isn't on a tin that goes elsewhere is accepted, for the customer at
+  the door. How keys become the mark on the lid is only tested.
+- Every customer's station, building and floor is on its board, once, for the whole game. A floor's
+  line is its own number.
+
+**The rush**
+- Every marked tin starts at the terminus, and is in the rush once until it ends: on one vehicle, at
+  one stop or delivered.
+- A number sends the tin in hand to the place on that line of the board, and `b` sends it back
+  exactly one stop. A number that's on no line, or `b` at the terminus, moves nothing. A digit waits
+  only if another could follow it. That the screen draws that board and that lid is only tested.
 - A tin that's delivered is at the station, building and floor that it was last sent to. Sending
   one tin moves no other, and the passing of time moves only those on vehicles.
+- Each order follows its own key, once, and each tick follows the timer. Without one of those the
+  rush doesn't change, and in a pause nothing in the game does. The proof stops at the terminal
+  library's word that a key was pressed. That every key and tick gets through is only tested.
 - A tin that arrives never replaces the one in your hand, and you hold one whenever any is waiting.
-- The report counts as fed just the tins at their own door, and finds as many confusions for a tin
-  as it had wrong orders.
-- The code that the report reads from your marks would misdirect none of the tins it was read from,
-  and the number captured is the number that it gets right.
+  You clear one stop before going to another, which is one of those nearest the terminus.
+- A train takes 30 ticks of the clock, a cart 20 and a lift 10. You get at least 300, and 70 more
+  for each tin, and the rush ends just at the bell or the last delivery.
+
+**The report** (its contents, since drawing it is only tested)
+- It's on the rush as it ended. It counts as fed just the tins at their own door, counts the other
+  deliveries as wrong doors, and lists the rest as late. The week's tally gets that number fed.
+- Its confusions are exactly your wrong orders. Each has that tin's mark, where you sent it, where
+  it should have gone and how its day ended. A lookalike belongs where you sent the tin. That it's
+  the most similar one is only tested.
+- It reads a code for each part of the address, from all of the day's tins. The code would misdirect
+  none of them, the number captured is the number that it gets right, and the rest are listed.
+- A pattern that's written with `·` or `…` stands for just the marks that the legend says it does.
+  A guessed number on its own stands for those with just these digits.
 - If the tins go to two floors or more, and every lid has its floor number in the same place, that
-  code gives every tin its own floor.
+  code gives every tin its own floor, and all of them count as captured.
+
+These are about calls that finish. It isn't proved that the game never panics.
 
 ## What's only tested
-- That a key gives the order that the board shows beside it, and all that's drawn, including that
-  the rush gives away no address.
-- That `b` takes a tin back exactly one stop, that every address is on the boards, and the clock,
-  pausing and pay.
-- That each clue is whole on one line, and that the clues, read as the screen explains, mean what
-  the program took them to.
-- What each confusion says, that the code is read from all of the day's tins, which marks a pattern
-  matches, and how much of a code the report's guess finds.
+- All that's drawn, including the number beside each line of the full boards, the lid on the desk
+  and the map.
+- That an address is seen once. Two games that differ only in who their marked tins are for get the
+  same keys, and must show the same whole screen, with its colours, until the evening.
+- The exact time allowed on each of the first nine days, that the clock on the screen counts ten
+  ticks to a second, and that a small terminal pauses the game.
+- The weekdays, the pay, the five reputations and how fast the city grows.
+- That each clue is whole on one line, and that the clues, as they're laid out on the screen, mean
+  what the program took them to.
+- How much of a code the report's guess finds, and that a guessed pattern is on at least three
+  quarters of its place's marks.
 
-That an order suits the stop where it's given is checked at run time.
+## What's checked at run time
+That an order suits the stop where it's given, that a rush's clock never runs past the bell, and
+that each step of the day, such as painting a lid or starting the rush, comes in its own phase.
