@@ -145,6 +145,7 @@ test "no screen before the evening depends on the address of a tin that's been m
   day: u8,
   larger: (u8, u8),
 ) {
+  set_time_limit(120s)
   _ = play_twins(1 + day % 5, seed, (80 + larger.0 % 40, 24 + larger.1 % 16))
 }
 
