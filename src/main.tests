@@ -45,3 +45,11 @@ test "--seed chooses the city" {
   Stdin.after(2s, "\x1bq")
   expect main() == 0 and Stdout.out.contains(station)
 }
+
+test "Alt-Q in a rush doesn't throw the game away" {
+  run_as_written()
+  Stdin.after(1s, " a\rb\rc\rd\r ")
+  Stdin.after(2s, "\x1bq")
+  Stdin.after(5s, "\x03")
+  expect main() == 130 and Stdout.out.contains("Lunch bell in 1:19")
+}
