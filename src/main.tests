@@ -53,3 +53,17 @@ test "Alt-Q in a rush doesn't throw the game away" {
   Stdin.after(5s, "\x03")
   expect main() == 130 and Stdout.out.contains("Lunch bell in 1:19")
 }
+
+// A terminal sends Alt and a key as Esc and that key's byte.
+test "a key that's pressed with Alt doesn't quit, pause, mark a lid or send a tin" {
+  run_as_written()
+  chord: [u8; 2] = [0x1b, each(List.filled_by(96, above => u8(' ' + above)) + ['\r', '\t'])]
+  Stdin.after(1s, " x")
+  Stdin.after(2s, chord)
+  Stdin.after(3s, "yz")
+  Stdin.after(4s, "\rb\rc\rd\r ")
+  Stdin.after(5s, chord)
+  Stdin.after(6500ms, "\x03")
+  expect main() == 130 and Stdout.out.contains("X Y Z ·")
+  expect Stdout.out.contains("Lunch bell in 1:20") and not Stdout.out.contains("Trains 1")
+}
