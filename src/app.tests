@@ -6,7 +6,7 @@ const start_rush = " a\rb\rc\rd\r "
 
 // Types the keys, lets this many tenths of a second pass, and returns the text on the screen.
 fn press(edit session: ui.Session, edit app: App, keys: Str, tenths: Int = 0) -> Text {
-  session.send_keys(keys, uses_alt: false)
+  session.send_keys(keys)
   frame = session.render((edit provider) => with ui.View = edit provider { app.show() })
   if tenths == 0 { return frame.text() }
   session.advance(100ms)
@@ -23,7 +23,8 @@ test "a pause hides the tins, and stops the clock and the keys" {
   var app = App.new(1), session = ui.Session.new((80, 24))
   before = press(edit session, edit app, start_rush + "1", tenths: 10)
   expect before.contains("Lunch bell in 1:21")
-  expect not press(edit session, edit app, "\x1b12", tenths: 50).contains("Which train?")
+  _ = press(edit session, edit app, "\x1b")
+  expect not press(edit session, edit app, "12", tenths: 50).contains("Which train?")
   expect press(edit session, edit app, each(" ", "\x1b")) == before
 }
 
@@ -80,7 +81,7 @@ fn Twins.press(edit self, keys: Str, time: Duration = 0s) {
     edit app = @apps[index]
     edit session = @sessions[index]
     session.advance(time)
-    session.send_keys(keys, uses_alt: false)
+    session.send_keys(keys)
     frames.push(session.render((edit provider) => with ui.View = edit provider { app.show() }))
   }
 

@@ -14,7 +14,8 @@ test "q quits, and the terminal is put back" {
   // If the q were lost, the program would rightly keep running.
   run_as_written()
   Stdin.after(1s, " ")
-  Stdin.after(2s, "\x1bq")
+  Stdin.after(2s, "\x1b")
+  Stdin.after(2100ms, "q")
   expect main() == 0 and Terminal.mode is :normal
   expect Stdout.out.contains("Monday")
 }
@@ -42,7 +43,8 @@ test "--seed chooses the city" {
   (seed, station) = each(("1", "Moti"), ("5", "Kamalganj"))
   Env.arguments = ["--seed", seed]
   Stdin.after(1s, " ")
-  Stdin.after(2s, "\x1bq")
+  Stdin.after(2s, "\x1b")
+  Stdin.after(2100ms, "q")
   expect main() == 0 and Stdout.out.contains(station)
 }
 

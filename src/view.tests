@@ -15,7 +15,7 @@ fn Player.new(seed: u64 = 1) -> Player {
 
 // Types the keys, and returns the text on the screen.
 fn Player.press(edit self, keys: Str) -> Text {
-  @session.send_keys(keys, uses_alt: false)
+  @session.send_keys(keys)
   edit game = @game
   @session.render((edit provider) => with ui.View = edit provider { show(edit game) }).text()
 }

@@ -41,7 +41,9 @@ fn main() {
   wait_for(terminal, edit screen, "Late 0")
   terminal.add(" ".bytes)
   wait_for(terminal, edit screen, "Tuesday")
-  terminal.add("\x1bq".bytes)
+  terminal.add("\x1b".bytes)
+  wait_for(terminal, edit screen, "q quit")
+  terminal.add("q".bytes)
 
   // Read to the end, since it can't end while the terminal's buffer is full.
   while tasks.limit_waits(10s, () => terminal.next()) is not none {}
