@@ -136,6 +136,13 @@ test "a mark that's taken stays on the lid, to be changed" {
   expect player.marks() == "KL KL2"
 }
 
+test "a mark that's taken can be changed on a terminal whose Backspace sends Ctrl-H" {
+  var player = Player.new()
+  expect player.press("KL12\rKL12\r").contains("already on a tin")
+  _ = player.press("\x083\r")
+  expect player.marks() == "KL12 KL13"
+}
+
 test "tins go where the keys send them, right or wrong" (seed: u64, picks: [(u8, u8, u8); 4]) {
   var player = Player.new(seed)
   _ = player.start_rush()
@@ -464,6 +471,23 @@ test "once there's a tenth floor, a 1 waits for another digit or Enter" {
   _ = player.press(keys)
   expect player.rush().journeys[held].place is :on(:lift(door), _) and door.floor == floor
   expect player.rush().journeys.count(journey => journey.place is :on(_, _)) == 1
+}
+
+test "1 and the keypad's Enter, which tmux sends as Ctrl-J, don't run into the next tin's floor" {
+  var player = Player { ..Player.new(), game: game_on(4, 1) }
+  _ = player.start_rush()
+  for _ in 0..2 {
+    _ = player.press("1".repeat(16))
+    _ = player.wait(3s)
+  }
+
+  _ = player.press("1\n2\n")
+  floors = player.rush().journeys.filter_map(journey => {
+    :on(:lift(door), _) = journey.place else return none
+    some(door.floor)
+  })
+
+  expect floors.sorted() == [1, 2]
 }
 
 test "keys meant for the rush don't dismiss the report when the bell rings" {
