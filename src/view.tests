@@ -490,6 +490,25 @@ test "1 and the keypad's Enter, which tmux sends as Ctrl-J, don't run into the n
   expect floors.sorted() == [1, 2]
 }
 
+test "a day goes the same way, whichever bytes the terminal sends for Enter and Backspace" (
+  seed: u64,
+) {
+  set_time_limit(120s)
+
+  // By the fourth day there's a tenth floor, so both keys matter in the rush too.
+  var rng = random.new(seed), usual = Player { ..Player.new(), game: game_on(4, seed) }
+  var other = Player { ..Player.new(), game: usual.game }
+  keys: List<Text> = ["1", "1", "1", "2", "b", " ", "\r", "\x7f"]
+  while usual.game.phase is not :evening(_) {
+    key = keys[rng.below(keys.size)]
+    expect usual.press(key) == other.press(key.replace("\r", "\n").replace("\x7f", "\x08"))
+    for _ in 0..10 {
+      usual.game.tick()
+      other.game.tick()
+    }
+  }
+}
+
 test "keys meant for the rush don't dismiss the report when the bell rings" {
   var player = Player.new()
   _ = player.start_rush()
