@@ -32,6 +32,8 @@
 - A train takes 3 seconds, a cart 2 and a lift 1. A delivery is final, even to the wrong door.
 - A rush lasts 30 seconds, plus 13 a tin on the first day and one less each day, down to 7. At the
   bell, a tin that isn't delivered is late.
+- Backspace rubs out a digit that's waiting for another. Ctrl-H counts as Backspace and Ctrl-J as
+  Enter, since some terminals send them that way.
 - A key that's pressed with Alt does nothing. Nor do Esc and a key within 50 ms of it, since that's
   how a terminal sends Alt.
 - The clock stops, and the tins are hidden, in a pause or while the terminal is too small.

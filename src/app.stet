@@ -23,7 +23,11 @@ pub fn App.show(edit self) {
     last ui.is_pressed(key) returned true and key == :char(Char(digit))
   }
 
-  claim before Game.finish_number(_) { last ui.is_pressed(key) returned true and key == :enter }
+  claim before Game.finish_number(_) {
+    last ui.is_pressed(key, mods) returned true
+      and (key, mods) is (:enter, :plain) | (:char('j'), :ctrl)
+  }
+
   claim before Game.send_back(_) {
     last ui.is_pressed(key) returned true and key is :char('b' | 'B')
   }

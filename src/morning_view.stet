@@ -3,6 +3,7 @@ import extra/term_ui as ui
 import extra/tui { Run }
 import ./address { Part }
 import ./game { Game, Newcomers }
+import ./keys
 import ./look
 import ./roster { Customer, max_mark_size }
 
@@ -37,8 +38,8 @@ pub fn handle_keys(edit game: Game) {
     true
   })
 
-  if ui.is_pressed(:backspace, help: "rub out") { game.erase() }
-  if ui.is_pressed(:enter, help: "take the tin") { game.finish_mark() }
+  if keys.is_backspace_pressed(help: "rub out") { game.erase() }
+  if keys.is_enter_pressed(help: "take the tin") { game.finish_mark() }
 }
 
 fn address_card(customer: Customer, others: Int) {

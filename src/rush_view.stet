@@ -5,6 +5,7 @@ import ./address { Detail, Part }
 import ./city { City }
 import ./game { Game }
 import ./journey { Stop, ticks_per_second }
+import ./keys
 import ./look
 import ./rush { Lid }
 
@@ -79,8 +80,8 @@ pub fn handle_keys(edit game: Game) {
     if ui.is_pressed(:char(Char(digit))) { game.type_digit(digit) }
   }
 
-  if ui.is_pressed(:enter) { game.finish_number() }
-  if ui.is_pressed(:backspace) { game.erase() }
+  if keys.is_enter_pressed() { game.finish_number() }
+  if keys.is_backspace_pressed() { game.erase() }
   if ui.is_pressed(:char('b'), help: "send back") or ui.is_pressed(:char('B')) { game.send_back() }
   if ui.every("tick", 1s / ticks_per_second) { game.tick() }
 }
