@@ -75,6 +75,9 @@ credit a lucky one.
 - If the tins go to two floors or more, and every lid has its floor number in the same place, that
   code gives every tin its own floor, and all of them count as captured.
 
+**Quitting**
+- No screen ends the game, except at a `q` in a pause. Ctrl-C still ends it at any time.
+
 These are about calls that finish. It isn't proved that the game never panics.
 
 ## What's only tested

@@ -18,9 +18,15 @@ pub fn App.show(edit self) {
   // A pause hides the game, and leaves it as it was.
   claim if old @is_paused { identical(@game, old @game) and view.show never called }
 
+  // Nothing is saved, so the screens only end the game at a q in a pause.
+  claim if not old @is_paused { ui.quit never called }
+  claim before ui.quit() {
+    last ui.is_pressed(key, mods) returned true and key is :char('q' | 'Q') and mods is :plain
+  }
+
   // No tin is given an order without its key, and the clock only runs on its timer.
   claim before Game.type_digit(_, digit) {
-    last ui.is_pressed(key) returned true and key == :char(Char(digit))
+    last ui.is_pressed(key, mods) returned true and key == :char(Char(digit)) and mods is :plain
   }
 
   claim before Game.finish_number(_) {
@@ -29,7 +35,7 @@ pub fn App.show(edit self) {
   }
 
   claim before Game.send_back(_) {
-    last ui.is_pressed(key) returned true and key is :char('b' | 'B')
+    last ui.is_pressed(key, mods) returned true and key is :char('b' | 'B') and mods is :plain
   }
 
   claim before Game.tick(_) { last ui.every(_, period) returned true and period == 100ms }
