@@ -5,6 +5,9 @@
 - May the evening report give away an address that's meant to be seen once? It names the right
   answer for a part that you got wrong, and the patterns that it found in your marks, since you
   couldn't learn from it otherwise. It never lists the addresses.
+- Does a code capture a part that it only gives together with another? One number for each pair of a
+  station and a building is a complete code, but the report looks for a pattern for each place, so
+  it gives that code almost nothing for Building.
 - Does the game end, or keep anything? The brief says neither, so the days go on until you quit, and
   nothing is saved.
 

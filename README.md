@@ -66,8 +66,8 @@ credit a lucky one.
 - It's on the rush as it ended. It counts as fed just the tins at their own door, counts the other
   deliveries as wrong doors, and lists the rest as late. The week's tally gets that number fed.
 - Its confusions are exactly your wrong orders. Each has that tin's mark, where you sent it, where
-  it should have gone and how its day ended. A lookalike belongs where you sent the tin. That it's
-  the most similar one is only tested.
+  it should have gone and how its day ended. A lookalike belongs where you sent the tin. That one
+  is named, and is the most similar, is only tested.
 - It reads a code for each part of the address, from all of the day's tins. The code would misdirect
   none of them, the number captured is the number that it gets right, and the rest are listed.
 - A pattern that's written with `·` or `…` stands for just the marks that the legend says it does.
@@ -84,7 +84,10 @@ These are about calls that finish. It isn't proved that the game never panics.
 - All that's drawn, including the number beside each line of the full boards, the lid on the desk
   and the map.
 - That an address is seen once. Two games that differ only in who their marked tins are for get the
-  same keys, and must show the same whole screen, with its colours, until the evening.
+  same keys, and must show the same whole screen, with its colours, until the evening. That leaves
+  out using a mark again, which is accepted only for the same address, and so gives that away.
+- What Backspace does, that a key with Alt does nothing, and that Ctrl-H and Ctrl-J work as
+  Backspace and Enter.
 - The exact time allowed on each of the first nine days, that the clock on the screen counts ten
   ticks to a second, and that a small terminal pauses the game.
 - The weekdays, the pay, the five reputations and how fast the city grows.

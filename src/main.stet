@@ -39,7 +39,6 @@ fn main() -> u8 {
     return io.report(1, "lunchtin: can't use the terminal: {e}")
   }
 
-  // Save the user's work however it ended, but act on what they chose only after a quit.
   match ending {
     :quit => 0
     :interrupted => 130  // as a shell reports Ctrl-C
