@@ -1,15 +1,7 @@
 # Notes
 
 ## Open questions
-- How many is "a few characters"? Taken as one to four.
-- May the evening report give away an address that's meant to be seen once? It names the right
-  answer for a part that you got wrong, and the patterns that it found in your marks, since you
-  couldn't learn from it otherwise. It never lists the addresses.
-- Does a code capture a part that it only gives together with another? One number for each pair of a
-  station and a building is a complete code, but the report looks for a pattern for each place, so
-  it gives that code almost nothing for Building.
-- Does the game end, or keep anything? The brief says neither, so the days go on until you quit, and
-  nothing is saved.
+None.
 
 ## Rules that must always hold
 1. Two tins with different destinations never carry the same mark.
@@ -22,6 +14,10 @@
 7. If every lid has its floor number in the same place, the report says that my marks capture every
    floor. README.md has the exact rule.
 8. The clues, as I read them on the screen, never misdirect a tin that they were read from.
+9. Stopping and coming back changes nothing: the game goes on just as it would have after a pause.
+10. A saved game is never lost or replaced by another unless I confirm it. However the program
+    stops, the file holds one whole game.
+11. No file, whatever is in it, opens as a game that breaks the rules on marks and tins.
 
 ## Other rules
 - A mark is made of ASCII capitals, digits and symbols, with no spaces. Small letters become capitals.
@@ -37,8 +33,8 @@
   bell, a tin that isn't delivered is late.
 - Backspace rubs out a digit that's waiting for another. Ctrl-H counts as Backspace and Ctrl-J as
   Enter, since some terminals send them that way.
-- A key that's pressed with Alt does nothing. Nor do Esc and a key within 50 ms of it, since that's
-  how a terminal sends Alt.
+- A key that's pressed with Alt does nothing, except to decline to give up a game. Esc and a key
+  within 50 ms of it count as that, since it's how a terminal sends Alt.
 - The clock stops, and the tins are hidden, in a pause or while the terminal is too small.
 - A mistake that's put right is still reported, and that lunch counts as fed.
 - Where rule 7 applies, the Floor clues go from the highest floor down. It takes a number as it's
@@ -51,3 +47,20 @@
 - A week runs from Monday to Saturday, and pays Rs 50 for each lunch at the right door.
 - Your name on payday goes by the share of the week's lunches that you fed, rounded down: Legend of
   the Line for all, Head Carrier from 90%, Steady Hand from 75%, Apprentice from 50%, or Lucky Dip.
+- The game has no ending.
+- The report may name the answer to a part that I got wrong, and a shared mark may reveal a shared
+  address. Neither breaks rule 5.
+- Ctrl-C, and Space on payday, act at once, with no question.
+- Every pause shows the weekday, the week and the number of marked tins, and all of it fits 80 by 24.
+- Only a small y gives up a game. The new one opens paused. A practice game can be given up too.
+- A finished mark, and each step from one part of the day to the next, is saved before the next
+  screen shows. A kill loses at most what's half-typed and the last two seconds of a rush. Saving
+  doesn't hold up a rush's keys or its clock, even with 400 tins.
+- A file is refused if it's empty, cut short, damaged or no saved game, can't be read or created, is
+  in use by another game, or was begun with another seed than `--seed` gives. That's one line on
+  standard error, with the file and the reason, and exit code 1, before the game takes the screen.
+  The file is left untouched. With no home folder and neither option, the line suggests `--save`.
+- While the latest save has failed, every screen says "Not saved", and the game keeps trying. It
+  saves once more on leaving. If that fails it says so on standard error, and q exits with 1.
+- If something else is put in the saved game's place during play, it's left alone, and saving fails
+  until it's gone. A saved game that's deleted during play is written again.

@@ -36,7 +36,8 @@ exactly each tin's floor number. The two numbers may differ, and either may be z
 captured for every tin, and its clues give each tin its own floor: `··1` fits 4F1, and not 8H11.
 
 The rest of the score is a guess from the patterns in your marks, which can miss a clever code or
-credit a lucky one.
+credit a lucky one. It looks for a pattern for each place, so a code that gives two parts only
+together, such as one number for each pair of a station and a building, may get no credit for them.
 
 ## What's proved
 **Marks**
