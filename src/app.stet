@@ -3,22 +3,46 @@
 import extra/term_ui as ui
 import extra/tui { Run }
 import ./game { Game }
+import ./keys
 import ./look
 import ./roster { max_mark_size }
 import ./view
+import ./week
 
 const min_columns = 80
 const min_rows = 24
 
-pub type App { game: Game, is_paused: Bool = true }
+pub type App {
+  pub readonly game: Game,
+  // The seed that was asked for, if any, which a new game has too.
+  seed: u64? = none,
+  is_paused: Bool = true,
+  // Whether the pause is asking about giving up the game.
+  is_asking: Bool = false,
+}
 
-pub fn App.new(seed: u64) -> App { App { game: Game.new(seed) } }
+pub fn App.new(seed: u64?) -> App { App { game: new_game(seed), seed } }
+
+fn new_game(seed: u64?) -> Game { Game.new(seed else u64(Random.below(Int.max_value()))) }
 
 pub fn App.show(edit self) {
-  // A pause hides the game, and leaves it as it was.
-  claim if old @is_paused { identical(@game, old @game) and view.show never called }
+  // A pause hides the game, and leaves it as it was unless it's given up.
+  claim if old @is_paused {
+    (identical(@game, old @game) or new_game called) and view.show never called
+  }
 
-  // Nothing is saved, so the screens only end the game at a q in a pause.
+  // A game is only given up at a y, in answer to the question that an n asks in a pause.
+  claim if not (old @is_paused and old @is_asking) { new_game never called }
+  claim before new_game(_) {
+    last ui.is_pressed(key, mods) returned true and key is :char('y') and mods is :plain
+  }
+
+  claim if @is_asking and not old @is_asking {
+    old @is_paused
+      and any ui.is_pressed(key, mods) returned true { key is :char('n' | 'N') and mods is :plain }
+  }
+
+  // The screens only end the game at a q in a pause.
   claim if not old @is_paused { ui.quit never called }
   claim before ui.quit() {
     last ui.is_pressed(key, mods) returned true and key is :char('q' | 'Q') and mods is :plain
@@ -53,18 +77,31 @@ pub fn App.show(edit self) {
       or Game.finish_number called
       or Game.send_back called
       or Game.tick called
+      or new_game called
   }
 
-  claim (old @game.roster.tins).is_prefix_of(@game.roster.tins)
+  claim (old @game.roster.tins).is_prefix_of(@game.roster.tins) or new_game called
 
   ui.with_size((columns, rows) => {
     if columns < min_columns or rows < min_rows {
       ui.text(
         "Paused. Make the terminal at least {min_columns} by {min_rows}, or quit with Ctrl-C."
       )
+    } else if @is_paused and @is_asking {
+      question(@game)
+      if ui.is_pressed(:char('y')) {
+        @game = new_game(@seed)
+        @is_asking = false
+      }
+
+      if keys.is_any_pressed() { @is_asking = false }
     } else if @is_paused {
-      instructions()
+      instructions(@game)
       if ui.is_pressed(:char(' '), help: "play") or ui.is_pressed(:escape) { @is_paused = false }
+      if ui.is_pressed(:char('n'), help: "new game") or ui.is_pressed(:char('N')) {
+        @is_asking = true
+      }
+
       if ui.is_pressed(:char('q'), help: "quit") or ui.is_pressed(:char('Q')) { ui.quit() }
       ui.key_help()
     } else {
@@ -74,7 +111,19 @@ pub fn App.show(edit self) {
   })
 }
 
-fn instructions() {
+fn standing(game: Game) -> Text {
+  "{week.date(game.day)}, with {game.roster.tins.size.with_noun("tin", "tins")} marked."
+}
+
+fn question(game: Game) {
+  ui.panel("", height: :fill, gap: 1, padding: (3, 1), () => {
+    ui.label("Give up this game, and start a new one?", style: look.strong)
+    ui.label(standing(game))
+    ui.label("Press y to give it up for good, or any other key to keep it.")
+  })
+}
+
+fn instructions(game: Game) {
   ui.panel("", height: :fill, gap: 1, padding: (3, 0), () => {
     ui.row(height: :fit, gap: 4, () => {
       look.tin("KL3")
@@ -83,6 +132,7 @@ fn instructions() {
         ui.text(
           "You carry home-cooked lunches across the city. There's no room on a lid for an address, so you'll have to invent a code."
         )
+        ui.label(standing(game), style: look.strong)
       })
     })
 

@@ -1,6 +1,6 @@
 import random
 import extra/tui { Frame }
-import ./game { game_on, with_other_customers }
+import ./game { game_on, is_same, with_other_customers }
 
 const start_rush = " a\rb\rc\rd\r "
 
@@ -43,6 +43,51 @@ test "q is a mark on a lid, and only quits from a pause" {
   expect press(edit session, edit app, "\x1b").contains("q quit") and not session.has_quit()
   _ = press(edit session, edit app, "q")
   expect session.has_quit()
+}
+
+test "a pause says how far the game has got, and still has the instructions in full" {
+  (day, expected) = each((1, "Monday, week 1, with 0 tins"), (9, "Wednesday, week 2, with 32 tins"))
+  var app = App { game: game_on(day, 1) }, session = ui.Session.new((80, 24))
+  screen = press(edit session, edit app, "")
+  expect screen.contains(expected) and screen.contains("Saturday.") and not screen.contains("…")
+}
+
+// Marks one tin, pauses and presses n.
+fn ask_to_give_up(edit session: ui.Session, edit app: App) {
+  _ = press(edit session, edit app, " a\r\x1b")
+  expect press(edit session, edit app, each("n", "N")).contains("Give up this game")
+}
+
+test "any key but y keeps the game, and only returns to the pause" {
+  var app = App.new(1), session = ui.Session.new((80, 24))
+  ask_to_give_up(edit session, edit app)
+  kept = app.game
+  key = each("q", "n", " ", "Y", "é", "\r", "\t", "\x7f", "\x1b", "\x1b[A", "\x1by", "\x19")
+  screen = press(edit session, edit app, key)
+  expect screen.contains("with 1 tin marked") and screen.contains("q quit")
+  expect press(edit session, edit app, "y") == screen
+  expect is_same(app.game, kept) and not session.has_quit()
+}
+
+test "y starts the chosen seed's game again, paused" {
+  var app = App.new(5), session = ui.Session.new((80, 24))
+  ask_to_give_up(edit session, edit app)
+  screen = press(edit session, edit app, "y")
+  expect screen.contains("Monday, week 1, with 0 tins") and screen.contains("q quit")
+  expect is_same(app.game, Game.new(5))
+}
+
+test "with no seed chosen, y starts a game in a new city" {
+  var app = App { game: Game.new(5) }, session = ui.Session.new((80, 24))
+  ask_to_give_up(edit session, edit app)
+  Random.below.answer_next(77)
+  _ = press(edit session, edit app, "y")
+  expect is_same(app.game, Game.new(77))
+}
+
+test "n and y are marks on a lid" {
+  var app = App.new(1), session = ui.Session.new((80, 24))
+  expect press(edit session, edit app, " ny").contains("N Y · ·")
 }
 
 test "the same seed and keys give the same game, whatever the keys are" (

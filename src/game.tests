@@ -34,3 +34,10 @@ pub fn with_other_customers(game: Game, edit rng: random.Rng) -> Game {
 
   Game { ..game, roster }
 }
+
+// Generators can't be compared with ==, so nor can games.
+pub fn is_same(a: Game, b: Game) -> Bool {
+  a.rng.stand_in() == b.rng.stand_in()
+    and (a.city, a.roster, a.day, a.phase) == (b.city, b.roster, b.day, b.phase)
+    and (a.tallies, a.typed, a.refusal) == (b.tallies, b.typed, b.refusal)
+}

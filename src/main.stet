@@ -34,7 +34,7 @@ fn run_on_screen(edit app: App) -> ui.Ending {
 
 fn main() -> u8 {
   options = cli.read<Options>("lunchtin") catch e { return cli.report(e) }
-  var app = App.new(options.seed else u64(Random.below(Int.max_value())))
+  var app = App.new(options.seed)
   ending = run_on_screen(edit app) catch e {
     return io.report(1, "lunchtin: can't use the terminal: {e}")
   }

@@ -26,6 +26,13 @@ test "Ctrl-C isn't a success" {
   expect main() == 130
 }
 
+test "Ctrl-C still quits while the game is asking whether to give up" {
+  run_as_written()
+  Stdin.after(1s, "n")
+  Stdin.after(2s, "\x03")
+  expect main() == 130 and Stdout.out.contains("Give up this game")
+}
+
 test "the terminal is put back after SIGTERM" {
   run_as_written()  // If the signal were lost, the program would rightly keep running.
   Signals.after(1s, :term)

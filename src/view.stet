@@ -8,7 +8,7 @@ import ./map_view
 import ./morning_view
 import ./rush { Rush }
 import ./rush_view
-import ./week { weekdays }
+import ./week
 
 pub fn show(edit game: Game) {
   header(game)
@@ -47,13 +47,8 @@ fn handle_keys(edit game: Game) {
 }
 
 fn header(game: Game) {
-  days_done = game.day - 1
   ui.row(padding: (1, 0), style: look.paint, () => {
     ui.label("MARKS ON THE LUNCH TIN")
-    ui.label(
-      "{weekdays[days_done % weekdays.size]}, week {days_done / weekdays.size + 1}",
-      align: :right,
-      width: :fill,
-    )
+    ui.label(week.date(game.day), align: :right, width: :fill)
   })
 }

@@ -6,6 +6,7 @@ import ./game { game_on }
 import ./reader
 import ./roster { Mark, Roster }
 import ./samples
+import ./week { weekdays }
 
 type Player { game: Game, session: ui.Session }
 

@@ -4,6 +4,12 @@ pub const weekdays = ["Monday", "Tuesday", "Wednesday", "Thursday", "Friday", "S
 
 const rupees_per_lunch = 50
 
+// The weekday and the week of a day of the game, counting from 1.
+pub fn date(day: Size) -> Text {
+  days_done = day - 1
+  "{weekdays[days_done % weekdays.size]}, week {days_done / weekdays.size + 1}"
+}
+
 // How many lunches reached the right door, in a day or in several.
 pub data Tally { fed: Size, tins: Size }
 
