@@ -110,6 +110,78 @@ pub type Journey {
   // A tin is only ever where the player's orders have put it.
   claim obeys(@place, @orders)
   claim route(@place) == ordered_route(@orders)
+  claim follows_from(@place, @orders)
+
+// A saved journey has no place, which is worked out again from its orders. So no file can put a tin
+// where it wasn't sent.
+pub data SavedJourney { tin: Tin, orders: List<Order>, ticks_left: Size }
+
+pub Journey is StandIn {
+  fn stand_in(self) -> SavedJourney {
+    SavedJourney { tin: @tin, orders: @orders, ticks_left: ticks_to_go(@place) }
+  }
+
+  fn from_stand_in(take saved: SavedJourney) -> Journey? { retrace(saved) }
+}
+
+fn ticks_to_go(place: Place) -> Size {
+  if place is :on(_, ticks_left) { ticks_left } else { 0 }
+}
+
+fn retrace(saved: SavedJourney) -> Journey? {
+  // Any journey that was really made is found again.
+  claim every place: Place {
+    if follows_from(place, saved.orders) and ticks_to_go(place) == saved.ticks_left {
+      result is some(found)
+        and found.tin == saved.tin
+        and found.orders == saved.orders
+        and found.place == place
+    }
+  }
+
+  var journey = Journey.new(saved.tin)
+  for done, order in saved.orders {
+    invariant journey.tin == saved.tin and journey.orders == saved.orders[..done]
+    invariant if journey.place is :on(vehicle, ticks_left) {
+      ticks_left == vehicle.trip_ticks()
+    } else {
+      done == 0
+    }
+
+    proof obeyed_so_far(saved.orders, done + 1)
+    while journey.place is :on(_, _) { journey.tick() }
+    if not journey.can_obey(order) { return none }
+    journey.send(order)
+  }
+
+  while ticks_to_go(journey.place) > saved.ticks_left { journey.tick() }
+  if ticks_to_go(journey.place) == saved.ticks_left { journey } else { none }
+}
+
+// The vehicle that the last order put a tin on, or none if one of them couldn't be obeyed.
+spec fn last_vehicle(orders: [Order]) -> Vehicle? {
+  order = try orders.last()
+  if orders.size == 1 { return Stop.terminus.vehicle_for(order) }
+  :at(stop) = (try last_vehicle(orders[..orders.size - 1])).destination() else return none
+  stop.vehicle_for(order)
+}
+
+proof fn obeyed_so_far(orders: [Order], count: Int) {
+  require 1 <= count <= orders.size
+  claim if last_vehicle(orders) is not none { last_vehicle(orders[..count]) is not none }
+
+  if count < orders.size { obeyed_so_far(orders[..orders.size - 1], count) }
+}
+
+// Every order could be obeyed, and the tin is part-way along the last one's ride or at its end.
+spec fn follows_from(place: Place, orders: [Order]) -> Bool {
+  if orders.is_empty() { return place is :at(:terminus) }
+  vehicle = last_vehicle(orders) else return false
+  place == vehicle.destination()
+    or (place is :on(riding, ticks_left)
+      and riding == vehicle
+      and 1 <= ticks_left <= vehicle.trip_ticks())
+}
 
 spec fn ordered_route(orders: [Order]) -> [Detail] {
   order = orders.last() else return []

@@ -28,3 +28,31 @@ test "a train takes three seconds, and its tin takes no orders meanwhile" {
 test "only trains leave the terminus" {
   expect not after([]).can_obey(each(:back, :toward(:floor(3)), :toward(:building(:lotus_mills))))
 }
+
+test "a saved journey comes back at the same point of its ride" (choices: List<u8>, door: Address) {
+  var journey = after([])
+  for choice in choices.first_items(40) {
+    if journey.stop() is some(stop) {
+      order: Order = if choice % 3 == 0 { :back } else { :toward(door.detail(stop.part())) }
+      if journey.can_obey(order) { journey.send(order) }
+    }
+
+    for _ in 0..choice / 8 { journey.tick() }
+    expect Journey.from_stand_in(journey.stand_in()) == journey
+  }
+}
+
+test "a journey that no tin could have made isn't read back" {
+  train = Order.toward(:station(:kesarpur))
+  delivery = orders_to(:kesarwadi, :lotus_mills, 3)
+  impossible: List<(List<Order>, Size)> = [
+    ([], 1),
+    ([:back], 0),
+    ([train, train], 0),
+    ([train], 31),
+    (delivery, 11),
+    (delivery + [:back], 0),
+  ]
+  (orders, ticks_left) = each(impossible)
+  expect Journey.from_stand_in(SavedJourney { tin: after([]).tin, orders, ticks_left }) is none
+}

@@ -17,12 +17,22 @@ pub data Confusion {
   outcome: Outcome,
 }
 
-pub data Report {
-  fed: Size,
-  wrong_door: Size,
-  late: List<Mark>,
-  confusions: List<Confusion>,
-  codebooks: List<Codebook>,
+pub type Report {
+  pub readonly journeys: List<Journey>,  // as they stood when the rush ended
+  pub readonly fed: Size,
+  pub readonly wrong_door: Size,
+  pub readonly late: List<Mark>,
+  pub readonly confusions: List<Confusion>,
+  pub readonly codebooks: List<Codebook>,
+}
+  claim @describes(@journeys)
+  // So the same journeys always give the same report.
+  claim @confusions == all_confusions(@journeys) and @codebooks == read_codes(@journeys)
+
+// Only the journeys are saved, so no file can give a report that isn't true to them.
+pub Report is StandIn {
+  fn stand_in(self) -> List<Journey> { copy @journeys }
+  fn from_stand_in(take journeys: List<Journey>) -> Report? { Report.new(journeys) }
 }
 
 // This is a true and complete account of these journeys.
@@ -45,23 +55,29 @@ pub spec fn Report.reads(self, tins: [Tin]) -> Bool {
 }
 
 pub fn Report.new(journeys: [Journey]) -> Report {
-  claim result.describes(journeys)
+  claim result.describes(journeys) and result.journeys == journeys
   claim result.fed + result.wrong_door + result.late.size == journeys.size
 
-  tins = journeys.map(each => each.tin)
-  codebooks = Part.all.map(part => Codebook.new(tins, part))
+  spec tins = journeys.map(each => each.tin)
+  codebooks = read_codes(journeys)
   prove codebooks.size == 3
   prove codebooks[0].part is :station
     and codebooks[1].part is :building
     and codebooks[2].part is :floor
   prove every book in codebooks { book.tins == tins }
   Report {
+    journeys,
     fed: journeys.count(each => outcome(each) is :fed),
     wrong_door: journeys.count(each => outcome(each) is :wrong_door),
     late: journeys.filter(each => outcome(each) is :late).map(each => each.tin.mark),
     confusions: all_confusions(journeys),
     codebooks,
   }
+}
+
+fn read_codes(journeys: [Journey]) -> List<Codebook> {
+  tins = journeys.map(each => each.tin)
+  Part.all.map(part => Codebook.new(tins, part))
 }
 
 spec fn ending(journey: Journey) -> Outcome {

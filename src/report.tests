@@ -73,3 +73,12 @@ test "a tin that's misdirected and still out at the bell is both late and confus
   expect report.late == ["KL3"] and report.wrong_door == 0
   expect report.confusions is [only] and only.outcome is :late
 }
+
+test "a saved report comes back with its confusions and its clues" {
+  report = Report.new([
+    travel(asha, orders_to(:kesarpur, :lotus_mills, 3)),
+    travel(tin("KS1", :kesarpur, :sagar_bank, 1), []),
+    delivered(tin("KL2", :kesarpur, :lotus_mills, 2)),
+  ])
+  expect Report.from_stand_in(report.stand_in()) == report
+}
