@@ -1,6 +1,8 @@
 // The part of the city that the player serves, which grows each morning, and its new customers.
+import bytes { Bytes }
 import random
 import ./address { Address, Building, Detail, Floor, Part, Station, highest_floor }
+import ./journey { Order }
 import ./roster { Customer }
 
 const new_floors_per_day = 3
@@ -24,13 +26,36 @@ pub type City {
   pub readonly opened: List<Detail> = [],
 }
   // No place is on a board twice, and every train and cart can be typed with one digit.
-  claim @stations.all_distinct(station => station) and @stations.size <= 9
-  claim @buildings.all_distinct(building => building) and @buildings.size <= 9
+  // allow(slow-guard): the size is tested first.
+  claim @stations.size <= 9 and every i in 0..@stations.size {
+    every j in 0..i { @stations[i] != @stations[j] }
+  }
+  // allow(slow-guard): the size is tested first.
+  claim @buildings.size <= 9 and every i in 0..@buildings.size {
+    every j in 0..i { @buildings[i] != @buildings[j] }
+  }
   claim @top_floor <= highest_floor
+
+pub City is Bytes
 
 // Each part of this address is open.
 pub spec fn City.serves(self, door: Address) -> Bool {
   @stations.has(door.station) and @buildings.has(door.building) and door.floor <= @top_floor
+}
+
+pub spec fn City.has_open(self, place: Detail) -> Bool {
+  match place {
+    :station(station) => @stations.has(station)
+    :building(building) => @buildings.has(building)
+    :floor(floor) => floor <= @top_floor
+  }
+}
+
+// Each of these orders is for a place that's open.
+pub spec fn City.allows(self, orders: List<Order>) -> Bool {
+  every order in orders {
+    if order is :toward(place) { @has_open(place) }
+  }
 }
 
 // A city on the eve of its first morning.
@@ -43,7 +68,7 @@ pub fn City.new(edit rng: random.Rng) -> City {
 pub fn City.board(self, part: Part) -> List<Detail> {
   claim result.size <= if part is :floor { highest_floor } else { 9 }
   claim result.all_distinct(detail => detail)
-  claim every detail in result { detail.part() == part }
+  claim every detail in result { detail.part() == part and @has_open(detail) }
   claim every door: Address {
     if @serves(door) { result.has(door.detail(part)) }
   }

@@ -1,5 +1,6 @@
 // The course of a day, and what the player can do in each part of it. This knows nothing about the
 // screen.
+import bytes { Bytes }
 import random
 import ./address { Detail }
 import ./city { City }
@@ -18,6 +19,8 @@ pub type Phase =
   | evening(Report)
   | payday
 
+Phase is Bytes
+
 // Why the last key did nothing.
 pub table Refusal | message: Str {
   unpaintable     | "Marks are made of A to Z, digits and symbols, with no spaces."
@@ -29,6 +32,8 @@ pub table Refusal | message: Str {
 }
 
 pub type Game {
+  // What it was begun with.
+  pub readonly seed: u64,
   rng: random.Rng,
   pub readonly city: City,
   pub readonly roster: Roster,
@@ -42,12 +47,27 @@ pub type Game {
 }
   claim has_every_tin(@phase, @roster)
   // No customer has an address that their tin couldn't be sent to.
+  // allow(slow-guard): the inner loops are over boards of at most nine lines.
   claim every tin in @roster.tins { @city.serves(tin.customer.address) }
   claim can_serve_newcomers(@phase, @city)
   // In a rush, all that's ever left waiting is the first digit of a number.
   claim if @phase is :sorting(_) {
     @typed.is_empty() or (@typed.size == 1 and @typed[0] is '1'..='9')
   }
+  claim @typed.size <= max_mark_size and @typed.bytes.all(is_paintable)
+  // Four customers have joined each day, and the week has a tally for each day of it that's over.
+  claim @day >= 1 and @roster.tins.size + unmarked(@phase) == 4 * @day and unmarked(@phase) <= 4
+  claim @tallies.size == (@day - 1) % 6 + (if @phase is :payday { 1 } else { 0 })
+  claim if @phase is :payday { @tallies.size == 6 }
+  claim every tally in @tallies {
+    tally.fed <= tally.tins and 0 < tally.tins <= @roster.tins.size
+  }
+  // A rush is still going, and has no more time than it began with.
+  claim if @phase is :sorting(current) {
+    0 < current.ticks_left <= (30 + max(14 - @day, 7) * @roster.tins.size) * ticks_per_second
+  }
+  // No tin has been sent to a place that isn't on a board.
+  claim stays_in_city(@phase, @city)
   // A tin that's been marked is never dropped, marked again or given another address.
   claim every method {
     (old @roster.tins).size <= @roster.tins.size
@@ -71,6 +91,17 @@ pub type Game {
     @city == old @city and @day == old @day and @tallies == old @tallies
   }
 
+// Reading a game tests all that's claimed of it above, and of each of its parts.
+pub Game is Bytes { is_saved = true }
+
+// The city, the tins and any part of the day are read back just as they were written. A whole game
+// is only tested, since the random library doesn't prove that of a generator.
+pub proof fn comes_back(city: City, roster: Roster, phase: Phase) {
+  claim bytes.try_decode<City>(bytes.encode(city)) == city
+  claim bytes.try_decode<Roster>(bytes.encode(roster)) == roster
+  claim if bytes.try_decode<Phase>(bytes.encode(phase)) returns found { found == some(phase) }
+}
+
 // All through a rush, every tin is in it once, under the mark that it was given. The evening's
 // report then accounts for them all, and reads the code from them all.
 spec fn has_every_tin(phase: Phase, roster: Roster) -> Bool {
@@ -92,10 +123,22 @@ spec fn can_serve_newcomers(phase: Phase, city: City) -> Bool {
   }
 }
 
+spec fn unmarked(phase: Phase) -> Int {
+  if phase is :marking(newcomers) { newcomers.size } else { 0 }
+}
+
+spec fn stays_in_city(phase: Phase, city: City) -> Bool {
+  match phase {
+    :sorting(current) => every each in current.journeys { city.allows(each.orders) }
+    :evening(summary) => every each in summary.journeys { city.allows(each.orders) }
+    :marking(_) | :ready | :payday => true
+  }
+}
+
 pub fn Game.new(seed: u64) -> Game {
   var rng = random.new(seed), city = City.new(edit rng)
   newcomers = Newcomers(city.next_morning(edit rng))
-  Game { rng, city, roster: Roster.new(), day: 1, phase: :marking(newcomers) }
+  Game { seed, rng, city, roster: Roster.new(), day: 1, phase: :marking(newcomers) }
 }
 
 pub fn Game.paint(edit self, char: Char) {
@@ -143,7 +186,8 @@ pub fn Game.finish_mark(edit self) {
     return
   }
 
-  @enter(if Newcomers.of(copy newcomers[1..]) is some(rest) { :marking(rest) } else { :ready })
+  @phase = if Newcomers.of(copy newcomers[1..]) is some(rest) { :marking(rest) } else { :ready }
+  @clear_input()
 }
 
 // The time for each tin shrinks through the first week.
@@ -159,7 +203,8 @@ pub fn Game.start_rush(edit self) {
   require @phase is :ready
   claim @phase is :sorting(current) and current.is_new(@ticks_allowed())
 
-  @enter(:sorting(Rush.new(@roster, @ticks_allowed(), edit @rng)))
+  @clear_input()
+  @phase = :sorting(Rush.new(@roster, @ticks_allowed(), edit @rng))
 }
 
 spec fn has_ended(current: Rush) -> Bool {
@@ -182,7 +227,10 @@ pub fn Game.tick(edit self) {
 
   if edit @phase is :sorting(current) {
     current.tick()
-    if current.is_over() { @enter(:evening(Report.new(current.journeys))) }
+    if current.is_over() {
+      @phase = :evening(Report.new(current.journeys))
+      @clear_input()
+    }
   }
 }
 
@@ -283,7 +331,13 @@ pub fn Game.end_day(edit self) {
 
   :evening(summary) = @phase else panic("a day ends in the evening")
   @tallies.push(Tally { fed: summary.fed, tins: @roster.tins.size })
-  if @tallies.size == weekdays.size { @enter(:payday) } else { @next_morning() }
+  @phase = if @tallies.size == weekdays.size {
+    :payday
+  } else {
+    next_morning(edit @day, edit @city, edit @rng)
+  }
+
+  @clear_input()
 }
 
 pub fn Game.start_week(edit self) {
@@ -292,13 +346,13 @@ pub fn Game.start_week(edit self) {
   claim @phase is :marking(newcomers) and newcomers.size == 4
 
   @tallies.clear()
-  @next_morning()
+  @phase = next_morning(edit @day, edit @city, edit @rng)
+  @clear_input()
 }
 
-fn Game.next_morning(edit self) {
-  @day += 1
-  newcomers = Newcomers(@city.next_morning(edit @rng))
-  @enter(:marking(newcomers))
+fn next_morning(edit day: Size, edit city: City, edit rng: random.Rng) -> Phase {
+  day += 1
+  :marking(Newcomers(city.next_morning(edit rng)))
 }
 
 // Where the player is sorting, or none if there's no tin in hand.
@@ -307,6 +361,8 @@ fn Game.stop(self) -> Stop? {
 }
 
 fn Game.choose_line(edit self, board: [Detail], number: Int) {
+  proved require every place in board { @city.has_open(place) }
+
   if board.get(number - 1) is some(detail) {
     @send(:toward(detail))
   } else {
@@ -316,15 +372,13 @@ fn Game.choose_line(edit self, board: [Detail], number: Int) {
 }
 
 fn Game.send(edit self, order: Order) {
+  proved require if order is :toward(place) { @city.has_open(place) }
+
   if edit @phase is :sorting(current) { current.send(order) }
-  @typed.clear()
-  @refusal = none
+  @clear_input()
 }
 
-fn Game.enter(edit self, take phase: Phase) {
-  proved require has_every_tin(phase, @roster) and can_serve_newcomers(phase, @city)
-
-  @phase = phase
+fn Game.clear_input(edit self) {
   @typed.clear()
   @refusal = none
 }

@@ -1,4 +1,5 @@
 // The customers' tins, and the marks on their lids.
+import bytes { Bytes }
 import ./address { Address }
 
 pub const max_mark_size = 4
@@ -13,9 +14,12 @@ pub data Tin { customer: Customer, mark: Mark }
 
 pub type Roster { pub readonly tins: List<Tin> = [] }
   // Two tins with different destinations never carry the same mark.
+  // allow(slow-guard): a year's play has about a thousand tins, and a game is only read as it opens.
   claim every a in @tins {
     every b in @tins { a.mark != b.mark or a.customer.address == b.customer.address }
   }
+
+pub Roster is Bytes
 
 pub fn Roster.new() -> Roster { Roster {} }
 

@@ -1,4 +1,5 @@
 // A day's rush: all the tins' journeys, the tin in the player's hand, and the time until lunch.
+import bytes { Bytes }
 import random
 import ./journey { Journey, Order, Place, Stop, has_boarded, has_moved_on, route }
 import ./roster { Mark, Roster }
@@ -13,6 +14,8 @@ pub type Rush {
 }
   claim @tickets.size == @journeys.size
   claim is_fair_pick(@journeys, @in_hand)
+
+pub Rush is Bytes
 
 // The player holds a tin that's waiting at a stop, and is empty-handed only if none is waiting.
 spec fn is_fair_pick(journeys: [Journey], in_hand: Size?) -> Bool {

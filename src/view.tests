@@ -1,8 +1,9 @@
 // These tests play the game by its keys, and read its screen.
+import bytes
 import random
 import extra/tui { Run }
 import ./address { Address, Building, Detail, Floor, Part, Station }
-import ./game { game_on }
+import ./game { blunder, game_on }
 import ./reader
 import ./roster { Mark, Roster }
 import ./samples
@@ -541,4 +542,22 @@ test "after a month, all the marks and the whole report can be scrolled to" {
   player.sort_all((_, part) => city.board(part)[0])
   expect not player.wait(1s).contains("The first match wins")
   expect player.press(page_down).contains("The first match wins")
+}
+
+// The file's checksum would stop these, but whoever edits a file can mend that.
+test "a game with any one byte changed is refused, or can be drawn and played on" (
+  seed: u64,
+  steps: u8,
+) {
+  set_time_limit(120s)
+  var game = game_on(1 + steps % 2 * 5, seed), rng = random.new(seed)
+  for _ in 0..steps / 2 { blunder(edit game, edit rng) }
+  for _ in 0..20 {
+    var forged = bytes.encode(game)
+    forged[rng.below(forged.size)] = u8(rng.below(32))
+    found = bytes.try_decode<Game>(forged) else continue
+    var player = Player { ..Player.new(), game: found }
+    expect not player.press("").has('\x1b')
+    while player.game.day == found.day { blunder(edit player.game, edit rng) }
+  }
 }
