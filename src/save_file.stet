@@ -1,0 +1,110 @@
+// The file that a game is kept in, which one running game has to itself.
+import file_changes { Snapshot }
+import io
+import system
+import tasks
+import ./game { Game }
+import ./save_format { Flaw }
+
+pub type Trouble = flawed(Flaw) | in_use | other_seed | replaced | disk(system.FsError)
+
+pub fn Trouble.message(self) -> LogLine {
+  match self {
+    :flawed(flaw) => flaw.message
+    :in_use => "another running game is using it"
+    :other_seed => "it holds a game that was begun with another seed"
+    :replaced => "something else has been put there"
+    :disk(reason) => "{reason}"
+  }
+}
+
+pub type SaveFile {
+  path: Path,
+  lock: io.File,
+  // What this game may have left in the file. A save that fails may still have replaced it.
+  own: List<List<u8>>,
+}
+
+// Returns the game in the file, or if there's no file, saves `fresh` there and returns that. With
+// `same_seed`, the game has to have been begun with fresh's seed.
+pub fn open(path: Path, fresh: Game, same_seed: Bool) -> (SaveFile, Game) fails Trouble {
+  {
+    // A first look means that no lock is left beside a file that's refused.
+    _ = game_in(look(path), fresh, same_seed)
+
+    lock = take_lock(path)
+    found = look(path)
+    game = game_in(found, fresh, same_seed)
+    var file = SaveFile { path, lock, own: if found is some(contents) { [contents] } else { [] } }
+    if found is none { file.write(save_format.encode(game)) }
+    (file, game)
+  } catch e {
+    fail match e {
+      Trouble(trouble) => trouble
+      Flaw(flaw) => Trouble.flawed(flaw)
+      io.Error(error) => Trouble.disk(error.reason)
+    }
+  }
+}
+
+// Replaces the whole file with these contents, or else leaves a whole game there.
+pub fn SaveFile.write(edit self, contents: [u8]) fails Trouble {
+  {
+    found = look(@path)
+    if found is some(saved) and not @own.has(saved) { fail Trouble.replaced }
+    @keep_lock()
+
+    @own.retain(saved => found == some(saved))
+    @own.push(copy contents)
+    Snapshot { bytes: found }.replace_if_unchanged(@path, contents)
+
+    // If the name was a link to nothing, it has only now got a file to lead to.
+    if found is none { @keep_lock() }
+  } catch e {
+    fail match e {
+      Trouble(trouble) => trouble
+      Flaw(_) => Trouble.replaced
+      io.Error(error) => Trouble.disk(error.reason)
+    }
+  }
+}
+
+fn game_in(found: List<u8>?, fresh: Game, same_seed: Bool) -> Game {
+  game = save_format.decode(found else return fresh)
+  if same_seed and game.seed != fresh.seed { fail Trouble.other_seed }
+  game
+}
+
+// Reads the file, if there's one. A pipe, a device or a large file of another kind isn't read.
+fn look(path: Path) -> List<u8>? {
+  stat = try io.stat(path)
+  if stat.kind is not :file {
+    fail io.error(path, if stat.kind is :folder { :is_folder } else { :not_file })
+  }
+
+  file = io.open(path)
+  save_format.check_heading(file.read_exact(0, min(stat.size, save_format.heading.size)) else [])
+  file.read_all()
+}
+
+// Each save puts a new file at the name, so the lock has to be on another, which is FILE.lock. A
+// link shares the lock of the file that it leads to.
+fn lock_path(path: Path) -> Path {
+  if io.stat_no_follow(path)?.kind is some(:link) and io.stat(path) is not none {
+    return system.any_path("{io.real_path(path)}.lock")
+  }
+
+  "{path}.lock"
+}
+
+fn take_lock(path: Path) -> io.File {
+  lock = io.open_to_write(lock_path(path), durable: false)
+  lock.lock(0s) catch io.Error { reason: :busy, .. } { fail Trouble.in_use }
+  lock
+}
+
+// The lock's file may have been deleted, or moved with its folder.
+fn SaveFile.keep_lock(edit self) {
+  is_held = io.stat(lock_path(@path)) is some(stat) and stat.is_same_file(@lock.stat())
+  if not is_held { @lock = take_lock(@path) }
+}
