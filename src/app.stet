@@ -12,8 +12,14 @@ import ./week
 const min_columns = 80
 const min_rows = 24
 
+table Keeping | note: Str {
+  practice    | "This is a practice game. Nothing is saved."
+  saved       | "The game saves itself, so stop when you like."
+}
+
 pub type App {
   pub readonly game: Game,
+  keeping: Keeping = :practice,
   // The seed that was asked for, if any, which a new game has too.
   seed: u64? = none,
   is_paused: Bool = true,
@@ -21,9 +27,11 @@ pub type App {
   is_asking: Bool = false,
 }
 
-pub fn App.new(seed: u64?) -> App { App { game: new_game(seed), seed } }
+pub fn App.practice(seed: u64) -> App { App { game: Game.new(seed), seed } }
 
-fn new_game(seed: u64?) -> Game { Game.new(seed else u64(Random.below(Int.max_value()))) }
+pub fn App.saved(game: Game, seed: u64?) -> App { App { game, keeping: :saved, seed } }
+
+pub fn new_game(seed: u64?) -> Game { Game.new(seed else u64(Random.below(Int.max_value()))) }
 
 pub fn App.show(edit self) {
   // A pause hides the game, and leaves it as it was unless it's given up.
@@ -96,7 +104,7 @@ pub fn App.show(edit self) {
 
       if keys.is_any_pressed() { @is_asking = false }
     } else if @is_paused {
-      instructions(@game)
+      instructions(@game, @keeping)
       if ui.is_pressed(:char(' '), help: "play") or ui.is_pressed(:escape) { @is_paused = false }
       if ui.is_pressed(:char('n'), help: "new game") or ui.is_pressed(:char('N')) {
         @is_asking = true
@@ -123,16 +131,19 @@ fn question(game: Game) {
   })
 }
 
-fn instructions(game: Game) {
+fn instructions(game: Game, keeping: Keeping) {
   ui.panel("", height: :fill, gap: 1, padding: (3, 0), () => {
     ui.row(height: :fit, gap: 4, () => {
       look.tin("KL3")
-      ui.column(width: :fill, gap: 1, padding: (0, 1), () => {
+      ui.column(width: :fill, gap: 1, () => {
         ui.label("MARKS ON THE LUNCH TIN", style: look.heading)
         ui.text(
           "You carry home-cooked lunches across the city. There's no room on a lid for an address, so you'll have to invent a code."
         )
-        ui.label(standing(game), style: look.strong)
+        ui.column(() => {
+          ui.label(standing(game), style: look.strong)
+          ui.label(keeping.note)
+        })
       })
     })
 

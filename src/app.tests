@@ -14,13 +14,13 @@ fn press(edit session: ui.Session, edit app: App, keys: Str, tenths: Int = 0) ->
 }
 
 test "it opens with the instructions, in full" {
-  var app = App.new(1), session = ui.Session.new((80, 24))
+  var app = App.practice(1), session = ui.Session.new((80, 24))
   screen = press(edit session, edit app, "")
   expect screen.contains("Saturday.") and not screen.contains("…")
 }
 
 test "a pause hides the tins, and stops the clock and the keys" {
-  var app = App.new(1), session = ui.Session.new((80, 24))
+  var app = App.practice(1), session = ui.Session.new((80, 24))
   before = press(edit session, edit app, start_rush + "1", tenths: 10)
   expect before.contains("Lunch bell in 1:21")
   _ = press(edit session, edit app, "\x1b")
@@ -29,7 +29,7 @@ test "a pause hides the tins, and stops the clock and the keys" {
 }
 
 test "a terminal that's too small pauses the game" {
-  var app = App.new(1), session = ui.Session.new((80, 24))
+  var app = App.practice(1), session = ui.Session.new((80, 24))
   before = press(edit session, edit app, start_rush)
   session.resize(each((79, 24), (80, 23), (1, 1), (0, 0)))
   expect not press(edit session, edit app, "12", tenths: 50).contains("Which train?")
@@ -38,7 +38,7 @@ test "a terminal that's too small pauses the game" {
 }
 
 test "q is a mark on a lid, and only quits from a pause" {
-  var app = App.new(1), session = ui.Session.new((80, 24))
+  var app = App.practice(1), session = ui.Session.new((80, 24))
   expect press(edit session, edit app, " q").contains("Q · · ·") and not session.has_quit()
   expect press(edit session, edit app, "\x1b").contains("q quit") and not session.has_quit()
   _ = press(edit session, edit app, "q")
@@ -59,7 +59,7 @@ fn ask_to_give_up(edit session: ui.Session, edit app: App) {
 }
 
 test "any key but y keeps the game, and only returns to the pause" {
-  var app = App.new(1), session = ui.Session.new((80, 24))
+  var app = App.practice(1), session = ui.Session.new((80, 24))
   ask_to_give_up(edit session, edit app)
   kept = app.game
   key = each("q", "n", " ", "Y", "é", "\r", "\t", "\x7f", "\x1b", "\x1b[A", "\x1by", "\x19")
@@ -70,7 +70,7 @@ test "any key but y keeps the game, and only returns to the pause" {
 }
 
 test "y starts the chosen seed's game again, paused" {
-  var app = App.new(5), session = ui.Session.new((80, 24))
+  var app = App.practice(5), session = ui.Session.new((80, 24))
   ask_to_give_up(edit session, edit app)
   screen = press(edit session, edit app, "y")
   expect screen.contains("Monday, week 1, with 0 tins") and screen.contains("q quit")
@@ -86,7 +86,7 @@ test "with no seed chosen, y starts a game in a new city" {
 }
 
 test "n and y are marks on a lid" {
-  var app = App.new(1), session = ui.Session.new((80, 24))
+  var app = App.practice(1), session = ui.Session.new((80, 24))
   expect press(edit session, edit app, " ny").contains("N Y · ·")
 }
 
@@ -96,7 +96,7 @@ test "the same seed and keys give the same game, whatever the keys are" (
 ) {
   var screens = List<Text>()
   for _ in 0..2 {
-    var app = App.new(seed), session = ui.Session.new((80, 24)), shown = ""
+    var app = App.practice(seed), session = ui.Session.new((80, 24)), shown = ""
     for (choice, char) in steps.first_items(12) {
       keys: List<Text> = [start_rush, " ", "\r", "\x7f", "\x1b", "1", "2", "b", "{char}"]
       shown.add(press(edit session, edit app, keys[choice % keys.size], tenths: choice % 2))

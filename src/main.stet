@@ -1,46 +1,92 @@
-// lunchtin [--seed N]
+// lunchtin [--seed N] [--save FILE]
 //
 // Runs the game on the terminal until the player quits.
 import cli
 import io
 import screen_io { ScreenIo }
+import settings
 import terminal
 import extra/term_ui as ui
-import ./app { App }
+import ./app { App, new_game }
+import ./save_file { Trouble }
+import ./save_format
 
 // Marks on the Lunch Tin: invent your own delivery codes, then sort the lunch rush by them.
 data Options {
-  seed: u64?,  // the same number gives the same city and customers
+  seed: u64?,  // the same number gives the same city and customers; alone, it's a practice game
+  save: cli.File?,  // where the game is kept, in place of .lunchtin in your home folder
 }
 
-Options is cli.Cli { seed as "--seed N" }
+Options is cli.Cli { seed as "--seed N", save as "--save FILE" }
 
 // How long the program has to finish after a signal such as SIGTERM.
 const time_to_stop = 5s
 
-// Takes over the terminal, runs the view until it ends, and then puts the terminal back.
-fn run_on_screen(edit app: App) -> ui.Ending {
+fn run_view(edit app: App, screen: terminal.Screen) -> ui.Ending {
   options = ui.Options { uses_mouse: false }
-  (ending, received) = terminal.full_screen(time_to_stop, screen => with ScreenIo = screen.io() {
+  with ScreenIo = screen.io() {
     ui.run(edit app, options, (edit draft, edit provider) => with ui.View = edit provider {
       draft.show()
     })
-  })
-
-  // If a signal stopped the program, it exits by that signal once main has returned.
-  if received is some(signal) { Signals.exit_with_signal(signal) }
-  ending
+  }
 }
 
-fn main() -> u8 {
-  options = cli.read<Options>("lunchtin") catch e { return cli.report(e) }
-  var app = App.new(options.seed)
-  ending = run_on_screen(edit app) catch e {
+// Takes over the terminal, runs `play`, and then puts the terminal back. Returns the exit code.
+fn run_on_screen(play: fn(terminal.Screen) -> ui.Ending) -> u8 {
+  (ending, received) = terminal.full_screen(time_to_stop, play) catch e {
     return io.report(1, "lunchtin: can't use the terminal: {e}")
   }
 
+  // If a signal stopped the program, it exits by that signal once main has returned.
+  if received is some(signal) { Signals.exit_with_signal(signal) }
   match ending {
     :quit => 0
     :interrupted => 130  // as a shell reports Ctrl-C
   }
+}
+
+fn practise(seed: u64) -> u8 {
+  claim never uses files
+
+  var app = App.practice(seed)
+  run_on_screen(screen => run_view(edit app, screen))
+}
+
+// Only fails if the file is refused, before the game takes the screen.
+fn play_saved(path: Path, seed: u64?) -> u8 {
+  (opened, game) = save_file.open(path, new_game(seed), same_seed: seed is not none)
+  var file = opened, app = App.saved(game, seed), unsaved: Trouble? = none
+  exit_code = run_on_screen(screen => {
+    ending = run_view(edit app, screen)
+
+    // The terminal is still ours, so a second Ctrl-C can't cut this short.
+    as_cleanup(() => file.write(save_format.encode(app.game))) catch e { unsaved = e }
+    ending
+  })
+
+  trouble = unsaved else return exit_code
+  io.report(max(exit_code, 1), "lunchtin: Not saved to {path}: {trouble.message()}")
+}
+
+fn play_at_home() -> u8 {
+  no_home: LogLine = "there's no home folder, so name a file with --save FILE"
+  path = (settings.path("HOME/.lunchtin") catch _ { none })
+    else return io.report(1, "lunchtin: can't use ~/.lunchtin: {no_home}")
+
+  play_saved(path, none) catch e {
+    refuse(path, if e is :disk(:missing | :not_folder) { no_home } else { e.message() })
+  }
+}
+
+fn refuse(path: Path, reason: LogLine) -> u8 {
+  io.report(1, "lunchtin: can't use {path}: {reason}")
+}
+
+fn main() -> u8 {
+  options = cli.read<Options>("lunchtin") catch e { return cli.report(e) }
+  if options.save is some(file) {
+    return play_saved(file.path(), options.seed) catch e { refuse(file.path(), e.message()) }
+  }
+
+  if options.seed is some(seed) { practise(seed) } else { play_at_home() }
 }
