@@ -15,6 +15,7 @@ const min_rows = 24
 table Keeping | note: Str {
   practice    | "This is a practice game. Nothing is saved."
   saved       | "The game saves itself, so stop when you like."
+  not_saved   | "Saving isn't working. The game will keep trying."
 }
 
 pub type App {
@@ -30,6 +31,10 @@ pub type App {
 pub fn App.practice(seed: u64) -> App { App { game: Game.new(seed), seed } }
 
 pub fn App.saved(game: Game, seed: u64?) -> App { App { game, keeping: :saved, seed } }
+
+pub fn App.set_saved(edit self, is_saved: Bool) {
+  @keeping = if is_saved { :saved } else { :not_saved }
+}
 
 pub fn new_game(seed: u64?) -> Game { Game.new(seed else u64(Random.below(Int.max_value()))) }
 
@@ -92,6 +97,7 @@ pub fn App.show(edit self) {
 
   ui.with_size((columns, rows) => {
     if columns < min_columns or rows < min_rows {
+      if @keeping is :not_saved { warning() }
       ui.text(
         "Paused. Make the terminal at least {min_columns} by {min_rows}, or quit with Ctrl-C."
       )
@@ -116,8 +122,14 @@ pub fn App.show(edit self) {
       view.show(edit @game)
       if ui.is_pressed(:escape, help: "pause, help or quit") { @is_paused = true }
     }
+
+    if @keeping is :not_saved and columns >= min_columns and rows >= min_rows {
+      ui.overlay(:bottom_right, warning)
+    }
   })
 }
+
+fn warning() { ui.label("Not saved", style: look.alarm) }
 
 fn standing(game: Game) -> Text {
   "{week.date(game.day)}, with {game.roster.tins.size.with_noun("tin", "tins")} marked."

@@ -204,3 +204,25 @@ test "the twins are compared in the morning, in a pause, and in every state of t
   ]
   expect cues.filter(cue => not seen.contains(cue)) == []
 }
+
+test "a failed save is shown in every part of the day, and on a terminal that's too small" {
+  var app = App.saved(game_on(6, 1), none), session = ui.Session.new((80, 24))
+  app.set_saved(false)
+  for (keys, cue) in [
+    (" ", "New customer"),
+    ("a\rb\rc\rd\r", "Today's trains"),
+    (" ", "Which train?"),
+    ("", "Evening report"),
+    (" ", "Payday"),
+  ] {
+    if keys.is_empty() {
+      while app.game.phase is :sorting(_) { app.game.tick() }
+    }
+
+    screen = press(edit session, edit app, keys)
+    expect screen.contains(cue) and screen.contains("Not saved")
+  }
+
+  session.resize(each((79, 24), (20, 1)))
+  expect press(edit session, edit app, "").contains("Not saved")
+}

@@ -8,6 +8,7 @@ pub const faint = Style { dim: true }
 pub const strong = Style { bold: true }
 pub const heading = Style { bold: true, underline: true }
 pub const bad = Style { color: :red, bold: true }
+pub const alarm = Style { color: :red, bold: true, reverse: true }
 pub const brass = Style { color: :yellow }
 pub const paint = Style { color: :yellow, bold: true, reverse: true }
 

@@ -5,9 +5,12 @@ import cli
 import io
 import screen_io { ScreenIo }
 import settings
+import tasks
 import terminal
 import extra/term_ui as ui
 import ./app { App, new_game }
+import ./autosave { Drafts, Outbox }
+import ./game { Game }
 import ./save_file { Trouble }
 import ./save_format
 
@@ -22,14 +25,7 @@ Options is cli.Cli { seed as "--seed N", save as "--save FILE" }
 // How long the program has to finish after a signal such as SIGTERM.
 const time_to_stop = 5s
 
-fn run_view(edit app: App, screen: terminal.Screen) -> ui.Ending {
-  options = ui.Options { uses_mouse: false }
-  with ScreenIo = screen.io() {
-    ui.run(edit app, options, (edit draft, edit provider) => with ui.View = edit provider {
-      draft.show()
-    })
-  }
-}
+const ui_options = ui.Options { uses_mouse: false }
 
 // Takes over the terminal, runs `play`, and then puts the terminal back. Returns the exit code.
 fn run_on_screen(play: fn(terminal.Screen) -> ui.Ending) -> u8 {
@@ -49,18 +45,37 @@ fn practise(seed: u64) -> u8 {
   claim never uses files
 
   var app = App.practice(seed)
-  run_on_screen(screen => run_view(edit app, screen))
+  run_on_screen(screen => with ScreenIo = screen.io() {
+    ui.run(edit app, ui_options, (edit draft, edit provider) => with ui.View = edit provider {
+      draft.show()
+    })
+  })
+}
+
+// Returns the game as it was left.
+fn run_saved_view(take app: App, screen: terminal.Screen) -> (ui.Ending, Game) {
+  options = ui.Options { ..ui_options, redraw_on: autosave.ended }
+  ending = with ScreenIo = screen.io() {
+    ui.run(edit app, options, (edit draft, edit provider) => with ui.View = edit provider {
+      draft.set_saved(autosave.keep(draft.game))
+      draft.show()
+    })
+  }
+
+  (ending, app.game)
 }
 
 // Only fails if the file is refused, before the game takes the screen.
 fn play_saved(path: Path, seed: u64?) -> u8 {
   (opened, game) = save_file.open(path, new_game(seed), same_seed: seed is not none)
-  var file = opened, app = App.saved(game, seed), unsaved: Trouble? = none
+  var file = opened, unsaved: Trouble? = none
   exit_code = run_on_screen(screen => {
-    ending = run_view(edit app, screen)
+    (_, (ending, left)) = with Drafts = Outbox.new(game) {
+      tasks.race(() => autosave.run(edit file), () => run_saved_view(App.saved(game, seed), screen))
+    }
 
     // The terminal is still ours, so a second Ctrl-C can't cut this short.
-    as_cleanup(() => file.write(save_format.encode(app.game))) catch e { unsaved = e }
+    as_cleanup(() => file.write(save_format.encode(left))) catch e { unsaved = e }
     ending
   })
 

@@ -1,7 +1,10 @@
 // These tests run the whole program on a simulated machine, stop it, and come back.
 import sim
 import extra/tui
-import server/scenarios { HostProcess, main_host, read_file_bytes, start_command, wait, write_file }
+import server/scenarios {
+  HostProcess, main_host, power_loss, read_file_bytes, set_disk_fault, start_command, wait,
+  write_file,
+}
 import ./main
 
 // A run of the program, and an emulator of its terminal.
@@ -9,8 +12,9 @@ type Sitting { process: HostProcess, pane: tui.Pane, shown: Size = 0 }
 
 fn Sitting.new(arguments: Str) -> Sitting {
   process = start_command(arguments, has_terminal: true)
-  wait(100ms)
-  Sitting { process, pane: tui.Pane.new(80, 24, 0) }
+  var sitting = Sitting { process, pane: tui.Pane.new(80, 24, 0) }
+  while process.exit_code() is none and not sitting.screen().contains("q quit") { wait(50ms) }
+  sitting
 }
 
 fn Sitting.screen(edit self) -> Text {
@@ -133,5 +137,156 @@ test "a practice game keeps nothing, and a game at home lasts until it's given u
 
     var third = Sitting("")
     expect third.screen().contains("Monday, week 1, with 0 tins marked")
+  })
+}
+
+// Pauses, quits, stays away for a while, and comes back to the same file.
+fn Sitting.come_back(edit self) {
+  expect @quit() == 0
+  wait(5s)
+  self = Sitting("--save a")
+}
+
+test "a rush stands still while I'm away" with scenarios {
+  scenarios.run(main.main, autostart: false, () => {
+    var sitting = Sitting("--seed 5 --save a")
+    expect sitting.press(" a\rb\rc\rd\r ").contains("│    B  ")
+    _ = sitting.press("1")
+    wait(950ms)
+    left = sitting.screen()
+    sitting.come_back()
+    wait(5s)
+    sitting.process.type_text(" ")
+    wait(50ms)
+    expect sitting.screen() == left
+    cues = ["Lunch bell in 1:21", "│    A  ", "Terminus 3", "Trains 1"]
+    expect cues.all(cue => left.contains(cue))
+    expect left.lines().any(line => line.contains("B▸") and line.contains("Kamalganj"))
+    wait(1500ms)
+    expect sitting.screen().contains("Trains 1")
+    wait(500ms)
+    expect sitting.screen().contains("Stations 1")
+  })
+}
+
+// Kills the program at the first sight of this text.
+fn Sitting.kill_at(edit self, cue: Str) {
+  while not @screen().contains(cue) { wait(1ms) }
+  @kill()
+}
+
+test "a kill loses no mark, report or day that I've seen, however slow the disk" with scenarios {
+  scenarios.run(main.main, autostart: false, () => {
+    var sitting = Sitting("--seed 5 --save a")
+    set_disk_fault(:slow(each(1ms, 200ms)))
+    sitting.process.type_text(" a\r")
+    sitting.kill_at("Imran")
+
+    sitting = Sitting("--save a")
+    expect sitting.press(" ").contains("Imran Joshi")
+    sitting.process.type_text("b\rc\rd\r ")
+    for cue in ["Terminus 4", "Stations 4", "Lobbies 4"] {
+      while not sitting.screen().contains(cue) { wait(100ms) }
+      sitting.process.type_text("1111")
+    }
+
+    sitting.kill_at("Evening report")
+    report = sitting.screen()
+
+    sitting = Sitting("--save a")
+    expect sitting.press(" ") == report
+    sitting.process.type_text(" ")
+    sitting.kill_at("Tuesday")
+
+    sitting = Sitting("--save a")
+    expect sitting.press(" ").contains("Tuesday") and sitting.screen().contains("New customer")
+  })
+}
+
+fn Sitting.seconds_left(edit self) -> Int {
+  clock = @screen().cut_text("Lunch bell in ").1 else panic("there's no clock")
+  60 * (clock[..1].to_int() else panic("no minutes"))
+    + (clock[2..4].to_int() else panic("no seconds"))
+}
+
+test "a kill or a power cut loses no more than a second of a rush" with scenarios {
+  scenarios.run(main.main, autostart: false, () => {
+    var sitting = Sitting("--seed 5 --save a")
+    _ = sitting.press(" a\rb\rc\rd\r 1")
+    wait(4s + 300ms * each(0..5))
+    seen = sitting.seconds_left()
+    if each(false, true) { power_loss() } else { sitting.kill() }
+
+    sitting = Sitting("--save a")
+    expect sitting.press(" ").contains("Stations 1") and seen <= sitting.seconds_left() <= seen + 1
+  })
+}
+
+test "a second game is refused the file until the first is killed" with scenarios {
+  scenarios.run(main.main, autostart: false, () => {
+    var first = Sitting("--seed 5 --save a")
+    _ = first.press(" a\r")
+    expect refusal("--save a") == "lunchtin: can't use a: another running game is using it"
+    expect first.press("b").contains("B · · ·")
+    first.kill()
+    expect refusal("--seed 6 --save a")
+      .ends_with("a: it holds a game that was begun with another seed")
+    var second = Sitting("--seed 5 --save a")
+    expect second.screen().contains("with 1 tin marked")
+  })
+}
+
+test "of three games that start at once, just one gets the file" with scenarios {
+  scenarios.run(main.main, autostart: false, () => simulate(except: sim.FaultKind.all, () => {
+    runs = List.filled_by(3, seed => start_command("--seed {seed} --save a", has_terminal: true))
+    wait(2s)
+    expect runs.count(run => run.exit_code() == 1) == 2
+    winner = runs.find_where(run => run.exit_code() is none) else panic("none is running")
+    runs[winner].type_text("q")
+    expect runs[winner].wait_for_exit(5s) == 0
+    var again = Sitting("--seed {winner} --save a")
+    expect again.quit() == 0
+  }))
+}
+
+// Marks one tin, and then another that can't be saved.
+fn with_a_failed_save() -> Sitting {
+  var sitting = Sitting("--seed 5 --save a")
+  expect not sitting.press(" a\r").contains("Not saved")
+  set_disk_fault(:full)
+  expect sitting.press("b\r").contains("Not saved")
+  sitting
+}
+
+test "while saves fail, every screen says so, and so does leaving" with scenarios {
+  scenarios.run(main.main, autostart: false, () => {
+    var sitting = with_a_failed_save()
+    for keys in ["c\r ", "\x7fd\r", " ", "\x1b", "n", "n"] {
+      expect sitting.press(keys).contains("Not saved")
+    }
+
+    (key, exit_code) = each(("q", 1), ("\x03", 130))
+    _ = sitting.press(key)
+    expect sitting.exit_code() == exit_code
+    expect sitting.process.stderr().contains("lunchtin: Not saved to a: ")
+
+    set_disk_fault(:ok)
+    sitting = Sitting("--save a")
+    expect sitting.screen().contains("with 1 tin marked")
+  })
+}
+
+test "when saving works again, the warning goes and nothing is lost" with scenarios {
+  scenarios.run(main.main, autostart: false, () => {
+    var sitting = with_a_failed_save()
+    set_disk_fault(:ok)
+    if each(false, true) {
+      wait(1s)
+      expect not sitting.screen().contains("Not saved")
+    }
+
+    expect not sitting.press("c\r").contains("Not saved")
+    sitting.come_back()
+    expect sitting.screen().contains("with 3 tins marked")
   })
 }

@@ -1,0 +1,88 @@
+// Saves the game while it's played. A task of its own does the writing, so that a slow disk doesn't
+// hold up the keys or the clock, and the screen only waits for it at a milestone.
+import tasks
+import ./game { Game }
+import ./save_file { SaveFile }
+import ./save_format
+
+// A kill may lose two seconds of a rush, which leaves the disk plenty of time.
+const period = 500ms
+
+// Woken when a milestone is waiting to be saved, and when a save has ended.
+const needed = tasks.Notify.new()
+pub const ended = tasks.Notify.new()
+
+// This changes with each finished mark and each part of the day, but not with what's half-typed or
+// as a rush goes on.
+type Milestone { seed: u64, day: Size, tins: Size, part_of_day: Int }
+
+fn milestone(game: Game) -> Milestone {
+  part_of_day = match game.phase {
+    :marking(_) => 0
+    :ready => 1
+    :sorting(_) => 2
+    :evening(_) => 3
+    :payday => 4
+  }
+
+  Milestone { seed: game.seed, day: game.day, tins: game.roster.tins.size, part_of_day }
+}
+
+pub type Draft { contents: List<u8>, milestone: Milestone }
+
+fn draft(game: Game) -> Draft {
+  Draft { contents: save_format.encode(game), milestone: milestone(game) }
+}
+
+pub shared port Drafts = Outbox { offer, is_holding_up, is_failing, next, finish }
+
+pub type Outbox {
+  latest: Draft,
+  is_changed: Bool = false,
+  // Of the last save that ended.
+  tried: Milestone,
+  has_failed: Bool = false,
+}
+
+// For a game that's already saved.
+pub fn Outbox.new(game: Game) -> Outbox { Outbox { latest: draft(game), tried: milestone(game) } }
+
+fn Outbox.offer(edit self, take offered: Draft) {
+  if offered == @latest { return }
+  @latest = offered
+  @is_changed = true
+  if @is_holding_up() { needed.wake_all() }
+}
+
+fn Outbox.is_holding_up(self) -> Bool { @latest.milestone != @tried }
+
+fn Outbox.is_failing(self) -> Bool { @has_failed }
+
+fn Outbox.next(edit self) -> Draft? {
+  if replace(edit @is_changed, false) or @has_failed { @latest } else { none }
+}
+
+fn Outbox.finish(edit self, tried: Milestone, has_failed: Bool) {
+  (@tried, @has_failed) = (tried, has_failed)
+  ended.wake_all()
+}
+
+// Call this before drawing the game. Returns false if the latest save failed.
+pub fn keep(game: Game) -> Bool {
+  Drafts.offer(draft(game))
+  _ = ended.wait_until(() => not Drafts.is_holding_up())
+  not Drafts.is_failing()
+}
+
+// Saves what's passed to `keep`, until it's canceled.
+pub fn run(edit file: SaveFile) {
+  loop {
+    _ = needed.wait_until(period, () => Drafts.is_holding_up())
+    if tasks.is_canceled() { return }
+
+    next = Drafts.next() else continue
+    var has_failed = false
+    file.write(next.contents) catch _ { has_failed = true }
+    Drafts.finish(next.milestone, has_failed)
+  }
+}
