@@ -1,7 +1,9 @@
 // The file that a game is kept in, which one running game has to itself.
+import cores
 import file_changes { Snapshot }
 import io
 import system
+import tasks
 import tasks
 import ./game { Game }
 import ./save_format { Flaw }
@@ -50,13 +52,14 @@ pub fn open(path: Path, fresh: Game, same_seed: Bool) -> (SaveFile, Game) fails 
 // Replaces the whole file with these contents, or else leaves a whole game there.
 pub fn SaveFile.write(edit self, contents: [u8]) fails Trouble {
   {
-    found = look(@path)
+    path = @path
+    found = aside(() => look(path))
     if found is some(saved) and not @own.has(saved) { fail Trouble.replaced }
     @keep_lock()
 
     @own.retain(saved => found == some(saved))
     @own.push(copy contents)
-    Snapshot { bytes: found }.replace_if_unchanged(@path, contents)
+    aside(() => Snapshot { bytes: found }.replace_if_unchanged(path, contents))
 
     // If the name was a link to nothing, it has only now got a file to lead to.
     if found is none { @keep_lock() }
@@ -66,6 +69,14 @@ pub fn SaveFile.write(edit self, contents: [u8]) fails Trouble {
       Flaw(_) => Trouble.replaced
       io.Error(error) => Trouble.disk(error.reason)
     }
+  }
+}
+
+// Lets other tasks run while `f` waits for the disk. It isn't abandoned at a cancel, since it might
+// then overtake a later save.
+fn aside<R: Owned, E>(f: concurrent fn() -> R fails E) -> R fails E {
+  tasks.uncanceled(forever, () => cores.without_blocking(f)) catch cores.Interrupted(_) {
+    panic("nothing can interrupt it")
   }
 }
 
@@ -105,6 +116,7 @@ fn take_lock(path: Path) -> io.File {
 
 // The lock's file may have been deleted, or moved with its folder.
 fn SaveFile.keep_lock(edit self) {
-  is_held = io.stat(lock_path(@path)) is some(stat) and stat.is_same_file(@lock.stat())
-  if not is_held { @lock = take_lock(@path) }
+  path = @path
+  is_held = aside(() => io.stat(lock_path(path))) is some(stat) and stat.is_same_file(@lock.stat())
+  if not is_held { @lock = take_lock(path) }
 }

@@ -290,3 +290,16 @@ test "when saving works again, the warning goes and nothing is lost" with scenar
     expect sitting.screen().contains("with 3 tins marked")
   })
 }
+
+test "a disk that has stopped answering doesn't hold up a rush's keys or its clock" with scenarios {
+  scenarios.run(main.main, autostart: false, () => {
+    var sitting = Sitting("--seed 5 --save a")
+    _ = sitting.press(" a\rb\rc\rd\r ")
+    set_disk_fault(:stalled("a"))
+    wait(10s)
+    expect sitting.press("1").contains("Trains 1") and sitting.seconds_left() == 72
+    set_disk_fault(:ok)
+    sitting.come_back()
+    expect sitting.press(" ").contains("Trains 1")
+  })
+}
