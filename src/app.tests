@@ -1,6 +1,7 @@
 import random
 import extra/tui { Frame }
 import ./game { game_on, is_same, with_other_customers }
+import ./save_format
 
 const start_rush = " a\rb\rc\rd\r "
 
@@ -225,4 +226,79 @@ test "a failed save is shown in every part of the day, and on a terminal that's 
 
   session.resize(each((79, 24), (20, 1)))
   expect press(edit session, edit app, "").contains("Not saved")
+}
+
+// One game played straight through, and the same game played with stops.
+type Rounds { apps: [App; 2], sessions: [ui.Session; 2], screen: Text = "" }
+
+// Does the same to both, and expects the same screen.
+fn Rounds.press(edit self, keys: Str, tenths: Int = 0) {
+  @screen = press(edit @sessions[0], edit @apps[0], keys, tenths)
+  expect press(edit @sessions[1], edit @apps[1], keys, tenths) == @screen
+}
+
+fn Rounds.stop_and_come_back(edit self) {
+  @apps[1] = App.saved(save_format.decode(save_format.encode(@apps[1].game)), none)
+  @sessions[1] = ui.Session.new((80, 24))
+  expect press(edit @sessions[1], edit @apps[1], "", tenths: 3).contains("q quit")
+  expect press(edit @sessions[1], edit @apps[1], " ") == @screen
+}
+
+// Sends the first tin by the wrong train and then back, and feeds everybody. Returns how many times
+// it stopped with a digit waiting for another.
+fn Rounds.sort_with_stops(edit self) -> Int {
+  var stops_at_digits = 0
+  @press(if right_keys(@apps[0].game) == some("1\r") { "2" } else { "1" })
+  while @apps[0].game.phase is :sorting(current) {
+    keys = right_keys(@apps[0].game) else {
+      @stop_and_come_back()
+      @press("", tenths: 5)
+      continue
+    }
+
+    held = current.journeys[current.in_hand else panic("no tin is in hand")]
+    if held.place is :at(:station(station)) and station != held.tin.customer.address.station {
+      @press("b")
+      continue
+    }
+
+    @press(keys[..1])
+    if @screen.contains("Another digit") {
+      @stop_and_come_back()
+      stops_at_digits += 1
+    }
+
+    @press(keys[1..], tenths: 1)
+  }
+
+  stops_at_digits
+}
+
+test "a week and a day go the same way, wherever I stop and come back" {
+  set_time_limit(120s)
+  var rounds = Rounds {
+    apps: [App.practice(5), App.saved(Game.new(5), 5)],
+    sessions: [ui.Session.new((80, 24)), ui.Session.new((80, 24))],
+  }
+
+  rounds.press(" ")
+  for day in 1..=7 {
+    for number in 0..4 {
+      rounds.press("{day}-")
+      rounds.stop_and_come_back()
+      rounds.press("{number}\r")
+    }
+
+    rounds.stop_and_come_back()
+    rounds.press(" ")
+    expect (rounds.sort_with_stops() > 0) == (day >= 4)
+    expect rounds.screen.contains("Fed {4 * day} ") and rounds.screen.contains("(put right)")
+    rounds.stop_and_come_back()
+    rounds.press(" ")
+    if day == 6 {
+      expect rounds.screen.contains("You fed 84 of 84, and earned Rs 4,200.")
+      rounds.stop_and_come_back()
+      rounds.press(" ")
+    }
+  }
 }
