@@ -2,6 +2,7 @@
 //
 // Runs the game on the terminal until the player quits.
 import cli
+import file_changes
 import io
 import screen_io { ScreenIo }
 import settings
@@ -13,6 +14,16 @@ import ./autosave { Drafts, Outbox }
 import ./game { Game }
 import ./save_file { Trouble }
 import ./save_format
+
+// Apart from its lock, a file is only ever written whole, and by the one function that checks whose
+// it is.
+claim never uses files except [
+  files.read,
+  save_file.take_lock,
+  file_changes.Snapshot.replace_if_unchanged,
+]
+
+claim never uses file_changes.Snapshot.replace_if_unchanged except [save_file.SaveFile.write]
 
 // Marks on the Lunch Tin: invent your own delivery codes, then sort the lunch rush by them.
 data Options {

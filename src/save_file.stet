@@ -30,6 +30,9 @@ pub type SaveFile {
 // Returns the game in the file, or if there's no file, saves `fresh` there and returns that. With
 // `same_seed`, the game has to have been begun with fresh's seed.
 pub fn open(path: Path, fresh: Game, same_seed: Bool) -> (SaveFile, Game) fails Trouble {
+  // Opening never replaces a file.
+  claim before SaveFile.write(file, _) { file.own.is_empty() }
+
   {
     // A first look means that no lock is left beside a file that's refused.
     _ = game_in(look(path), fresh, same_seed)
@@ -51,6 +54,14 @@ pub fn open(path: Path, fresh: Game, same_seed: Bool) -> (SaveFile, Game) fails 
 
 // Replaces the whole file with these contents, or else leaves a whole game there.
 pub fn SaveFile.write(edit self, contents: [u8]) fails Trouble {
+  // All that's ever replaced is what this game opened or wrote.
+  claim before Snapshot.replace_if_unchanged(seen, _, written) {
+    written == contents and if seen.bytes is some(saved) { (old @own).has(saved) } else { true }
+  }
+
+  claim every saved in @own { saved == contents or (old @own).has(saved) }
+  claim if succeeds { Snapshot.replace_if_unchanged returned _ }
+
   {
     path = @path
     found = aside(() => look(path))
