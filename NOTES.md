@@ -64,3 +64,5 @@ None.
   saves once more on leaving. If that fails it says so on standard error, and q exits with 1.
 - If something else is put in the saved game's place during play, it's left alone, and saving fails
   until it's gone. A saved game that's deleted during play is written again.
+- A link to a saved game is in use whenever that game is. A copy or a hard link is another game.
+- A saved game is refused if FILE.lock can't be opened or made beside it.

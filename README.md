@@ -16,8 +16,10 @@ sort a rush of lunch tins with only those codes to go on.
 It needs a terminal of at least 80 by 24.
 
     stet build
-    tmp/main             # a new city
-    tmp/main --seed 5    # the same city and customers each time
+    tmp/main                        # your game, which is kept in ~/.lunchtin
+    tmp/main --save FILE            # a game that's kept in FILE
+    tmp/main --seed 5               # a practice game, the same each time, which isn't saved
+    tmp/main --seed 5 --save FILE   # that seed's game, kept in FILE
 
 - **Morning.** You see each new customer's station, building and floor once. Type up to four
   characters on the lid, and press Enter. The mark is there for good.
@@ -27,7 +29,18 @@ It needs a terminal of at least 80 by 24.
   an address, and what it makes of your code. Tomorrow brings more customers, and more names that
   are alike. Payday is on Saturday.
 
-Space moves on. Esc pauses and shows the instructions, and `q` then quits. Nothing is saved.
+Space moves on. Esc pauses and shows the instructions, and `q` then quits. In a pause, `n` and then
+`y` gives up the game for a new one.
+
+## Stopping and coming back
+The game saves itself. Leave by `q`, Ctrl-C, SIGTERM or closing the terminal, and it opens paused
+just where you stopped. If it's killed outright, you lose at most what's half-typed and the last two
+seconds of a rush. A finished mark and a finished rush are on the disk before the next screen shows,
+so on a very slow disk that screen waits.
+
+A file that's damaged, in use by another game or begun with another `--seed` is refused, and left as
+it is. If saving fails during play, every screen says "Not saved" until it works again. An empty
+FILE.lock stays beside the save, and is how a second game knows that it's in use.
 
 ## How your code is scored
 One rule is exact. Suppose that the tins go to at least two floors, and that cutting the same number
@@ -42,8 +55,8 @@ together, such as one number for each pair of a station and a building, may get 
 ## What's proved
 **Marks**
 - Two tins with different destinations never carry the same mark, and a tin's mark and address
-  never change. Any mark that isn't on a tin that goes elsewhere is accepted, for the customer at
-  the door. How keys become the mark on the lid is only tested.
+  never change unless you give up the game. Any mark that isn't on a tin that goes elsewhere is
+  accepted, for the customer at the door. How keys become the mark on the lid is only tested.
 - Every customer's station, building and floor is on its board, once, for the whole game. A floor's
   line is its own number.
 
@@ -56,8 +69,9 @@ together, such as one number for each pair of a station and a building, may get 
 - A tin that's delivered is at the station, building and floor that it was last sent to. Sending
   one tin moves no other, and the passing of time moves only those on vehicles.
 - Each order follows its own key, once, and each tick follows the timer. Without one of those the
-  rush doesn't change, and in a pause nothing in the game does. The proof stops at the terminal
-  library's word that a key was pressed. That every key and tick gets through is only tested.
+  rush doesn't change, and in a pause nothing in the game does, unless you give it up. The proof
+  stops at the terminal library's word that a key was pressed. That every key and tick gets through
+  is only tested.
 - A tin that arrives never replaces the one in your hand, and you hold one whenever any is waiting.
   You clear one stop before going to another, which is one of those nearest the terminus.
 - A train takes 30 ticks of the clock, a cart 20 and a lift 10. You get at least 300, and 70 more
@@ -78,10 +92,29 @@ together, such as one number for each pair of a station and a building, may get 
 
 **Quitting**
 - No screen ends the game, except at a `q` in a pause. Ctrl-C still ends it at any time.
+- A game is only given up at a `y`, in answer to the question that `n` asks in a pause.
+
+**Saving**
+- Whatever is in a file, a game that opens from it keeps the rules above on marks and tins, and its
+  report is true to its tins' journeys. That's because each rule is checked as the file is read, or
+  the part is worked out again. Play is proved to keep every rule that's checked.
+- The city, the marked tins, and the waiting customers, the rush or the report are each read back
+  from their bytes just as they were written. That the whole game is, with its day, tallies, typing
+  and future customers, is only tested.
+- A practice game uses no files.
+- Apart from the lock, a file is only written by the library's all-or-nothing save. That's only
+  asked to replace nothing, or bytes that the running game has on record as its own. Opening a game
+  only saves if there's nothing on that record. That the record begins as the file that was opened
+  is only tested.
 
 These are about calls that finish. It isn't proved that the game never panics.
 
 ## What's only tested
+- When the game is saved: on leaving, before the screen after a mark or a rush, and as a rush goes
+  on. That the file holds a whole game after a kill, a power cut or a failed write, and that a slow
+  disk doesn't hold up a rush.
+- That a game with stops shows the same screens as one without, for a week and a day.
+- Which files are refused and with what words, the lock, "Not saved" and the exit codes.
 - All that's drawn, including the number beside each line of the full boards, the lid on the desk
   and the map.
 - That an address is seen once. Two games that differ only in who their marked tins are for get the
