@@ -237,16 +237,27 @@ test "a second game is refused the file until the first is killed" with scenario
 }
 
 test "of three games that start at once, just one gets the file" with scenarios {
-  scenarios.run(main.main, autostart: false, () => simulate(except: sim.FaultKind.all, () => {
-    runs = List.filled_by(3, seed => start_command("--seed {seed} --save a", has_terminal: true))
-    wait(2s)
+  scenarios.run(main.main, autostart: false, () => {
+    // The simulation may pause each of them for seconds, before any of its calls on files.
+    runs = simulate(only: [], () => {
+      started =
+        List.filled_by(3, seed => start_command("--seed {seed} --save a", has_terminal: true))
+      while started.any(
+        run => run.exit_code() is none and not run.terminal_output().contains("LUNCH TIN")
+      ) {
+        wait(500ms)
+      }
+
+      started
+    })
+
     expect runs.count(run => run.exit_code() == 1) == 2
     winner = runs.find_where(run => run.exit_code() is none) else panic("none is running")
     runs[winner].type_text("q")
     expect runs[winner].wait_for_exit(5s) == 0
     var again = Sitting("--seed {winner} --save a")
     expect again.quit() == 0
-  }))
+  })
 }
 
 // Marks one tin, and then another that can't be saved.
