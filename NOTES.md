@@ -18,10 +18,22 @@ None.
 10. A saved game is never lost or replaced by another unless I confirm it. However the program
     stops, the file holds one whole game.
 11. No file, whatever is in it, opens as a game that breaks the rules on marks and tins.
+12. A repaint changes nothing but marks. Each tin keeps its customer and address, and the boards, the
+    order of the tins and the clock are as they would have been.
+13. No mark changes between the start of a rush and the next morning.
+14. The game writes only its save, and what that needs beside it.
 
 ## Other rules
 - A mark is made of ASCII capitals, digits and symbols, with no spaces. Small letters become capitals.
 - Tins for the very same address may share a mark.
+- Tab starts a repaint while a customer is at the door or the rush is waiting for Space, even with no
+  marks yet. It asks for the old mark and then the new, each typed as on a new lid, and Tab gives it
+  up. Either way I'm back where I was, with whatever I'd typed on the customer's lid.
+- A repaint refuses a blank, an old mark that's on no lid, and by rule 1 a new mark that's on a tin
+  that goes somewhere else. What was refused stays, to be corrected.
+- Every lid with the old mark gets the new one. "KP9 is now KP2." shows until I type, rub out, press
+  Enter or Tab, or start the rush. The same mark for both changes nothing, and is told the same way.
+- A repaint that's under way is kept through a pause or a stop. A kill may lose it, as half-typed.
 - Four customers join each day, and none leaves. Each morning every tin starts at the terminus.
 - The first day has two stations, two buildings and three floors. Each day adds a station, a building
   and three floors, up to 9, 9 and 18. Every station has a building of each name.
@@ -52,10 +64,12 @@ None.
   address. Neither breaks rule 5.
 - Ctrl-C, and Space on payday, act at once, with no question.
 - Every pause shows the weekday, the week and the number of marked tins, and all of it fits 80 by 24.
-- Only a small y gives up a game. The new one opens paused. A practice game can be given up too.
-- A finished mark, and each step from one part of the day to the next, is saved before the next
-  screen shows. A kill loses at most what's half-typed and the last two seconds of a rush. Saving
-  doesn't hold up a rush's keys or its clock, even with 400 tins.
+- Only a small y gives up a game, and any other key declines, even Tab. The new one opens paused. A
+  practice game can be given up too.
+- A finished mark, a repaint that changes a mark, and each step from one part of the day to the next,
+  is saved before the next screen shows. A kill loses at most what's half-typed and the last two
+  seconds of a rush. Saving doesn't hold up a rush's keys or its clock, even with 400 tins.
+- A game that was saved before there were repaints still opens.
 - A file is refused if it's empty, cut short, damaged or no saved game, can't be read or created, is
   in use by another game, or was begun with another seed than `--seed` gives. That's one line on
   standard error, with the file and the reason, and exit code 1, before the game takes the screen.
@@ -65,4 +79,4 @@ None.
 - If something else is put in the saved game's place during play, it's left alone, and saving fails
   until it's gone. A saved game that's deleted during play is written again.
 - A link to a saved game is in use whenever that game is. A copy or a hard link is another game.
-- A saved game is refused if FILE.lock can't be opened or made beside it.
+- A saved game is refused if FILE.lock can't be opened or made beside it, or by rule 14 is a link.
