@@ -42,3 +42,43 @@ pub fn Roster.add(edit self, tin: Tin) {
 
   @tins.push(tin)
 }
+
+pub fn Roster.has_mark(self, mark: Mark) -> Bool {
+  claim result == any tin in @tins { tin.mark == mark }
+
+  @tins.any(tin => tin.mark == mark)
+}
+
+// The same tins in the same order, where each lid that had the old mark has the new one.
+pub spec fn is_repainted(before: [Tin], after: [Tin], old_mark: Mark, new_mark: Mark) -> Bool {
+  after.size == before.size and every i in 0..after.size {
+    after[i].customer == before[i].customer
+      and after[i].mark == if before[i].mark == old_mark { new_mark } else { before[i].mark }
+  }
+}
+
+// The new mark is on a tin that goes somewhere other than those with the old one.
+pub spec fn Roster.would_clash(self, old_mark: Mark, new_mark: Mark) -> Bool {
+  any tin in @tins {
+    tin.mark == old_mark and @is_taken(new_mark, tin.customer.address)
+  }
+}
+
+pub fn Roster.repaint(edit self, old_mark: Mark, new_mark: Mark) {
+  claim fails == (old self).would_clash(old_mark, new_mark)
+  claim if succeeds and old_mark != new_mark {
+    is_repainted(old @tins, @tins, old_mark, new_mark)
+  } else {
+    @tins == old @tins
+  }
+
+  // Tins with one mark all go to one door, so any of them can speak for the rest.
+  door = @tins.first_where(tin => tin.mark == old_mark)?.customer.address else return
+  if @tins.any(other => other.mark == new_mark and other.customer.address != door) {
+    fail MarkTaken {}
+  }
+
+  for edit tin in @tins {
+    if tin.mark == old_mark { tin.mark = new_mark }
+  }
+}
