@@ -6,7 +6,7 @@ import ./address { Detail }
 import ./city { City }
 import ./journey { Order, Stop, ticks_per_second }
 import ./report { Report }
-import ./roster { Customer, Mark, Roster, Tin, is_paintable, max_mark_size }
+import ./roster { Customer, Mark, Roster, Tin, is_paintable, is_repainted, max_mark_size }
 import ./rush { Rush, has_sent, has_ticked }
 import ./week { Tally, weekdays }
 
@@ -29,7 +29,18 @@ pub table Refusal | message: Str {
   mark_taken      | "That mark is already on a tin that goes somewhere else."
   not_on_board    | "That number isn't on the board."
   at_terminus     | "A tin can't go back from the terminus."
+  no_such_mark    | "No lid has that mark."
 }
+
+type Unfinished = Text where it.size <= max_mark_size and it.bytes.all(is_paintable)
+
+// A repaint that's under way. It asks for the old mark, and once it has that, for the new one.
+pub data Repaint {
+  set_aside: Unfinished,  // what was on the customer's lid
+  old_mark: Mark? = none,
+}
+
+pub data Repainted { old_mark: Mark, new_mark: Mark }
 
 pub type Game {
   // What it was begun with.
@@ -44,6 +55,9 @@ pub type Game {
   // What has been typed and not yet acted on.
   pub readonly typed: Text = "",
   pub readonly refusal: Refusal? = none,
+  pub readonly repaint: Repaint? = none,
+  // The repaint that the last key finished.
+  pub readonly repainted: Repainted? = none,
 }
   claim has_every_tin(@phase, @roster)
   // No customer has an address that their tin couldn't be sent to.
@@ -68,14 +82,20 @@ pub type Game {
   }
   // No tin has been sent to a place that isn't on a board.
   claim stays_in_city(@phase, @city)
-  // A tin that's been marked is never dropped, marked again or given another address.
+  // A repaint is only for the morning, and for a mark that's on a lid.
+  claim @phase is :marking(_) | :ready or (@repaint is none and @repainted is none)
+  claim if @repaint is some(asking) and asking.old_mark is some(mark) { @roster.has_mark(mark) }
+  // A tin that's been marked is never dropped, moved in the order or given another address.
+  claim every method { keeps_customers(old @roster.tins, @roster.tins) }
+  // Only a repaint marks it again.
+  claim every method except [finish_repaint] { (old @roster.tins).is_prefix_of(@roster.tins) }
+  // No mark changes between the start of a rush and the next morning.
   claim every method {
-    (old @roster.tins).size <= @roster.tins.size
-      and every i in 0..(old @roster.tins).size { @roster.tins[i] == (old @roster.tins)[i] }
+    if old @phase is :sorting(_) | :evening(_) | :payday { @roster.tins == old @roster.tins }
   }
   // A customer stays at the door until their tin is marked, and no tin is added in any other way.
   claim every pub method except [finish_mark] {
-    @roster.tins == old @roster.tins
+    @roster.tins.size == (old @roster.tins).size
       and if old @phase is :marking(_) { @phase == old @phase } else { true }
   }
   // Only the sorting keys and the clock touch a rush, and each has a claim on exactly what it does.
@@ -115,6 +135,11 @@ spec fn has_every_tin(phase: Phase, roster: Roster) -> Bool {
   }
 }
 
+pub spec fn keeps_customers(before: [Tin], after: [Tin]) -> Bool {
+  before.size <= after.size
+    and every i in 0..before.size { after[i].customer == before[i].customer }
+}
+
 spec fn can_serve_newcomers(phase: Phase, city: City) -> Bool {
   if phase is :marking(newcomers) {
     every customer in newcomers { city.serves(customer.address) }
@@ -142,9 +167,10 @@ pub fn Game.new(seed: u64) -> Game {
 }
 
 pub fn Game.paint(edit self, char: Char) {
-  require @phase is :marking(_)
+  require @phase is :marking(_) or @repaint is not none
+  claim has_only_typed(old self, self) and @repaint == old @repaint
 
-  @refusal = none
+  @clear_messages()
   if u8.of(Int(char.upper_ascii())) is some(byte) and is_paintable(byte) {
     if @typed.size < max_mark_size { @typed.push(byte) } else { @refusal = :lid_full }
   } else {
@@ -153,12 +179,16 @@ pub fn Game.paint(edit self, char: Char) {
 }
 
 pub fn Game.erase(edit self) {
-  @refusal = none
+  claim has_only_typed(old self, self) and @repaint == old @repaint
+
+  @clear_messages()
   _ = @typed.pop()
 }
 
-// Puts what's been typed on the customer's lid for good, and goes on to the next customer.
+// Puts what's been typed on the customer's lid, and goes on to the next customer.
 pub fn Game.finish_mark(edit self) {
+  require @repaint is none
+
   // Any mark that isn't taken is accepted, for the customer at the door, who then leaves.
   claim if old @phase is :marking(newcomers) {
     if Mark.of(old @typed) is some(mark)
@@ -176,18 +206,98 @@ pub fn Game.finish_mark(edit self) {
   }
 
   :marking(newcomers) = @phase else panic("tins are only marked in the morning")
-  mark = Mark.of(@typed) else {
-    @refusal = :lid_blank
-    return
-  }
-
-  @roster.add(Tin { customer: newcomers[0], mark }) catch _ {
-    @refusal = :mark_taken
-    return
-  }
+  mark = Mark.of(@typed) else return @refuse(:lid_blank)
+  @roster.add(Tin { customer: newcomers[0], mark }) catch _ { return @refuse(:mark_taken) }
 
   @phase = if Newcomers.of(copy newcomers[1..]) is some(rest) { :marking(rest) } else { :ready }
   @clear_input()
+}
+
+// The tins, the boards, the day, who's at the door and all that's still to be drawn by lot are as
+// they were.
+spec fn has_only_typed(before: Game, after: Game) -> Bool {
+  after.roster == before.roster and has_only_marked(before, after)
+}
+
+// The same, apart from the roster.
+spec fn has_only_marked(before: Game, after: Game) -> Bool {
+  identical(after.rng, before.rng)
+    and (after.seed, after.city, after.day) == (before.seed, before.city, before.day)
+    and (after.phase, after.tallies) == (before.phase, before.tallies)
+}
+
+pub fn Game.start_repaint(edit self) {
+  require @phase is :marking(_) | :ready and @repaint is none
+  claim has_only_typed(old self, self) and @typed.is_empty()
+  claim @repaint is some(asking) and asking.set_aside == old @typed and asking.old_mark is none
+
+  @repaint = Repaint { set_aside: Unfinished(@typed) }
+  @clear_input()
+}
+
+// Takes what's been typed as the mark to be repainted.
+pub fn Game.finish_old_mark(edit self) {
+  require @repaint is some(asking) and asking.old_mark is none
+  claim has_only_typed(old self, self)
+  claim if Mark.of(old @typed) is some(mark) and @roster.has_mark(mark) {
+    @typed.is_empty()
+      and old @repaint is some(was)
+      and @repaint is some(now)
+      and now.old_mark == some(mark)
+      and now.set_aside == was.set_aside
+  } else {
+    is_refused(old self, self, :no_such_mark)
+  }
+
+  mark = Mark.of(@typed) else return @refuse(:lid_blank)
+  if not @roster.has_mark(mark) { return @refuse(:no_such_mark) }
+
+  if edit @repaint is some(asking) { asking.old_mark = mark }
+  @clear_input()
+}
+
+// Puts what's been typed on every lid that has the old mark.
+pub fn Game.finish_repaint(edit self) {
+  claim has_only_marked(old self, self)
+
+  // Any mark that isn't taken is accepted, and I'm back where I was.
+  claim if old @repaint is some(was) and was.old_mark is some(old_mark) {
+    if Mark.of(old @typed) is some(new_mark) and not (old @roster).would_clash(old_mark, new_mark) {
+      is_repainted(old @roster.tins, @roster.tins, old_mark, new_mark)
+        and @repainted == some(Repainted { old_mark, new_mark })
+        and @repaint is none
+        and @typed == was.set_aside
+    } else {
+      is_refused(old self, self, :mark_taken)
+    }
+  }
+
+  old_mark = @repaint?.old_mark else panic("the old mark is asked for first")
+  new_mark = Mark.of(@typed) else return @refuse(:lid_blank)
+  @roster.repaint(old_mark, new_mark) catch _ { return @refuse(:mark_taken) }
+
+  @typed = leave(edit @repaint)
+  @refusal = none
+  @repainted = Repainted { old_mark, new_mark }
+}
+
+// The question stands, and its answer is still there to be corrected.
+spec fn is_refused(before: Game, after: Game, unless_blank: Refusal) -> Bool {
+  (after.roster, after.repaint, after.typed) == (before.roster, before.repaint, before.typed)
+    and after.refusal == some(if before.typed.is_empty() { :lid_blank } else { unless_blank })
+}
+
+pub fn Game.give_up_repaint(edit self) {
+  claim has_only_typed(old self, self)
+  claim old @repaint is some(was) and @repaint is none and @typed == was.set_aside
+
+  @typed = leave(edit @repaint)
+  @clear_messages()
+}
+
+// Ends the repaint, and returns what it had set aside.
+fn leave(edit repaint: Repaint?) -> Unfinished {
+  repaint.take()?.set_aside else panic("no repaint is under way")
 }
 
 // The time for each tin shrinks through the first week.
@@ -200,7 +310,7 @@ pub fn Game.ticks_allowed(self) -> Size {
 }
 
 pub fn Game.start_rush(edit self) {
-  require @phase is :ready
+  require @phase is :ready and @repaint is none
   claim @phase is :sorting(current) and current.is_new(@ticks_allowed())
 
   @clear_input()
@@ -378,7 +488,17 @@ fn Game.send(edit self, order: Order) {
   @clear_input()
 }
 
+fn Game.refuse(edit self, refusal: Refusal) {
+  @refusal = refusal
+  @repainted = none
+}
+
 fn Game.clear_input(edit self) {
   @typed.clear()
+  @clear_messages()
+}
+
+fn Game.clear_messages(edit self) {
   @refusal = none
+  @repainted = none
 }

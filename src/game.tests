@@ -40,10 +40,14 @@ pub fn is_same(a: Game, b: Game) -> Bool {
   (a.seed, a.rng.stand_in()) == (b.seed, b.rng.stand_in())
     and (a.city, a.roster, a.day, a.phase) == (b.city, b.roster, b.day, b.phase)
     and (a.tallies, a.typed, a.refusal) == (b.tallies, b.typed, b.refusal)
+    and (a.repaint, a.repainted) == (b.repaint, b.repainted)
 }
 
 // Does one of the things that a player could do now, whether or not it's allowed or wise.
 pub fn blunder(edit game: Game, edit rng: random.Rng) {
+  if game.repaint is not none { return blunder_in_repaint(edit game, edit rng) }
+  if game.phase is :marking(_) | :ready and rng.below(8) == 0 { return game.start_repaint() }
+
   match (game.phase, rng.below(8)) {
     (:marking(_), 0..=2) => game.finish_mark()
     (:marking(_) | :sorting(_), 3) => game.erase()
@@ -57,6 +61,27 @@ pub fn blunder(edit game: Game, edit rng: random.Rng) {
     (:evening(_), _) => game.end_day()
     (:payday, _) => game.start_week()
   }
+}
+
+fn blunder_in_repaint(edit game: Game, edit rng: random.Rng) {
+  match rng.below(8) {
+    0 => game.give_up_repaint()
+    1 => game.erase()
+    2 => game.paint(Char("abcdef12 ".bytes[rng.below(9)]))
+    3 | 4 => if rng.choice(game.roster.tins) is some(tin) {
+      game.typed.clear()
+      game.type_in(copy tin.mark)
+    }
+    else => if game.repaint?.old_mark is none {
+      game.finish_old_mark()
+    } else {
+      game.finish_repaint()
+    }
+  }
+}
+
+fn Game.type_in(edit self, text: Str) {
+  for char in text.chars { @paint(char) }
 }
 
 fn reread(written: [u8]) -> Game? { bytes.try_decode<Game>(written) }
@@ -99,4 +124,45 @@ test "a game isn't read if its rush or its report has a tin that isn't on the ro
   at = written.find_bytes("TIN2") else panic("the mark isn't there")
   written[at + 3] = '9'
   expect reread(written) is none
+}
+
+test "a game that was repainted is the one that I'd have had by typing that mark at first" (
+  seed: u64,
+  day: u8,
+) {
+  set_time_limit(120s)
+  var slipped = game_on(1 + day % 3, seed), careful = copy slipped
+  repaint_after = each(0..4)
+  for index, mark in ["A", "B", "C", "D"] {
+    slipped.type_in(if index == 0 { "OOPS" } else { mark })
+    slipped.finish_mark()
+    careful.type_in(mark)
+    careful.finish_mark()
+    if index == repaint_after {
+      slipped.start_repaint()
+      slipped.type_in("oops")
+      slipped.finish_old_mark()
+      slipped.type_in("a")
+      slipped.finish_repaint()
+    }
+  }
+
+  slipped.start_rush()
+  careful.start_rush()
+  expect is_same(slipped, careful)
+}
+
+test "a game isn't read if it's repainting in a rush, or repainting a mark that's on no lid" {
+  var game = game_on(2, 5)
+  game.start_repaint()
+  game.type_in("#2")
+  game.finish_old_mark()
+  var written = bytes.encode(game)
+  expect reread(written) is not none
+  at = written.find_bytes("#2") else panic("the mark isn't there")
+  written[at + 1] = '9'
+  expect reread(written) is none
+
+  // A test isn't held to the type's claims.
+  expect reread(bytes.encode(Game { ..first_rush(), repaint: Repaint { set_aside: "" } })) is none
 }

@@ -1,5 +1,6 @@
 import random
 import ./game { blunder, game_on, is_same }
+import ./samples
 
 fn played(seed: u64, steps: Int) -> Game {
   var game = Game.new(seed), rng = random.new(seed)
@@ -15,6 +16,14 @@ fn is_refused(contents: [u8]) -> Bool {
 test "a file holds the game that was saved" (seed: u64, steps: u8) {
   game = played(seed, steps)
   expect is_same(decode(encode(game)), game)
+}
+
+test "a game that was saved before there were repaints still opens" {
+  var game = Game.new(5)
+  for char in "TP2".chars { game.paint(char) }
+  game.finish_mark()
+  for char in "KS".chars { game.paint(char) }
+  expect is_same(decode(samples.save_from_before_repaints()), game)
 }
 
 test "an empty file, and one of another kind, are refused as such" {
