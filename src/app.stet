@@ -2,7 +2,7 @@
 // The game's clock and keys only work while the game is on the screen.
 import extra/term_ui as ui
 import extra/tui { Run }
-import ./game { Game }
+import ./game { Game, keeps_customers }
 import ./keys
 import ./look
 import ./roster { max_mark_size }
@@ -93,7 +93,18 @@ pub fn App.show(edit self) {
       or new_game called
   }
 
-  claim (old @game.roster.tins).is_prefix_of(@game.roster.tins) or new_game called
+  claim keeps_customers(old @game.roster.tins, @game.roster.tins) or new_game called
+
+  // A mark only changes at the Enter that ends a repaint, which is never after the rush has
+  // started.
+  claim (old @game.roster.tins).is_prefix_of(@game.roster.tins)
+    or Game.finish_repaint called
+    or new_game called
+  claim before Game.finish_repaint(_) {
+    old @game.phase is :marking(_) | :ready
+      and last ui.is_pressed(key, mods) returned true
+      and (key, mods) is (:enter, :plain) | (:char('j'), :ctrl)
+  }
 
   ui.with_size((columns, rows) => {
     if columns < min_columns or rows < min_rows {
@@ -161,7 +172,7 @@ fn instructions(game: Game, keeping: Keeping) {
 
     step(
       "Morning",
-      "You see each new customer's station, building and floor once. Type up to {max_mark_size} characters on the lid. Tins that go to different places can't share a mark.",
+      "You see each new customer's station, building and floor once. Type up to {max_mark_size} characters on the lid. Tins that go to different places can't share a mark. Tab repaints a mark.",
     )
     step(
       "The rush",

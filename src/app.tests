@@ -18,6 +18,31 @@ test "it opens with the instructions, in full" {
   var app = App.practice(1), session = ui.Session.new((80, 24))
   screen = press(edit session, edit app, "")
   expect screen.contains("Saturday.") and not screen.contains("…")
+  expect screen.contains("Tab repaints a mark.")
+}
+
+test "Tab does nothing in a pause, in the rush, in the evening or on payday" {
+  var app = App { game: game_on(each(1, 6), 5) }, session = ui.Session.new((80, 24))
+  for keys in ["", start_rush + "b", "\x1b", " ", "", " "] {
+    if keys.is_empty() {
+      while app.game.phase is :sorting(_) { app.game.tick() }
+    }
+
+    before = press(edit session, edit app, keys)
+    if not app.is_paused and app.game.phase is :marking(_) { return }
+    kept = app.game
+    expect press(edit session, edit app, "\t") == before and is_same(app.game, kept)
+  }
+
+  expect app.game.phase is :payday
+}
+
+test "Esc pauses a repaint, which then carries on" {
+  var app = App.practice(5), session = ui.Session.new((80, 24))
+  before = press(edit session, edit app, each(" a\rb\ta", " a\rb\ta\rc"))
+  expect before.contains("Repaint a mark")
+    and press(edit session, edit app, "\x1b").contains("q quit")
+  expect press(edit session, edit app, "\t ") == before
 }
 
 test "a pause hides the tins, and stops the clock and the keys" {
@@ -99,7 +124,7 @@ test "the same seed and keys give the same game, whatever the keys are" (
   for _ in 0..2 {
     var app = App.practice(seed), session = ui.Session.new((80, 24)), shown = ""
     for (choice, char) in steps.first_items(12) {
-      keys: List<Text> = [start_rush, " ", "\r", "\x7f", "\x1b", "1", "2", "b", "{char}"]
+      keys: List<Text> = [start_rush, " ", "\r", "\x7f", "\x1b", "\t", "1", "2", "b", "{char}"]
       shown.add(press(edit session, edit app, keys[choice % keys.size], tenths: choice % 2))
     }
 
@@ -164,7 +189,7 @@ fn play_twins(day: Int, seed: u64, size: (Int, Int)) -> Text {
     twins.apps[1].game = with_other_customers(twins.apps[0].game, edit rng)
   }
 
-  twins.press("")
+  for keys in ["\t", "z\r", "\x7fa\r", "z", "\r"] { twins.press(keys) }
   twins.press(" ")
   slips: List<Text> = ["0", "1", "2", "9", "b", "\r", "\x7f", "\x1b"]
   while twins.apps[0].game.phase is :sorting(current)
@@ -201,7 +226,7 @@ test "the twins are compared in the morning, in a pause, and in every state of t
   cues = [
     "Your marks", "Today's trains", "Which train?", "Which cart?", "Which floor?", "Another digit",
     "isn't on the board", "can't go back", "Catch your breath", "◂", "▸", "Lifts 1", "Doors 1",
-    "q quit", "Lunch bell in 0:0",
+    "q quit", "Lunch bell in 0:0", "No lid has", "new mark for A", "A is now Z.",
   ]
   expect cues.filter(cue => not seen.contains(cue)) == []
 }
@@ -289,6 +314,12 @@ test "a week and a day go the same way, wherever I stop and come back" {
       rounds.press("{number}\r")
     }
 
+    for keys in ["\t", "{day}", "-0\r", "R", "{day}\r"] {
+      rounds.stop_and_come_back()
+      rounds.press(keys)
+    }
+
+    expect rounds.screen.contains("{day}-0 is now R{day}.")
     rounds.stop_and_come_back()
     rounds.press(" ")
     expect (rounds.sort_with_stops() > 0) == (day >= 4)

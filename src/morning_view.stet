@@ -1,8 +1,8 @@
-// The morning's screen: a new customer's address, and the lid to mark.
+// The morning's screens: a new customer's address and the lid to mark, or a mark to repaint.
 import extra/term_ui as ui
 import extra/tui { Run }
 import ./address { Part }
-import ./game { Game, Newcomers }
+import ./game { Game, Newcomers, Repaint }
 import ./keys
 import ./look
 import ./roster { Customer, max_mark_size }
@@ -10,13 +10,7 @@ import ./roster { Customer, max_mark_size }
 pub fn show(game: Game, newcomers: Newcomers) {
   ui.row(height: :fixed(9), () => {
     address_card(newcomers[0], newcomers.size - 1)
-    ui.panel("The lid", width: :fill, padding: (1, 0), () => ui.row(gap: 2, () => {
-      look.tin(game.typed + "·".repeat(max_mark_size - game.typed.size))
-      ui.text(
-        "\nType up to {max_mark_size} characters. They stay on this lid for good.",
-        width: :fill,
-      )
-    }))
+    lid("The lid", game.typed, "Tab repaints an earlier mark.")
   })
 
   ui.panel("Your round", height: :fill, padding: (1, 0), () => ui.scroll("round", () => {
@@ -25,13 +19,51 @@ pub fn show(game: Game, newcomers: Newcomers) {
     look.entry("Floors", [Run { text: "1 to {game.city.top_floor}" }])
     if not game.roster.tins.is_empty() {
       ui.label("")
-      marks = game.roster.tins.map(tin => tin.mark).sorted()
-      look.entry("Your marks", [Run { text: marks.join("  "), style: look.strong }])
+      marks(game)
     }
   }))
 }
 
+pub fn show_repaint(game: Game, repaint: Repaint) {
+  (title, question) = if repaint.old_mark is some(mark) {
+    ("The new mark", "What's the new mark for {mark}?")
+  } else {
+    ("The old mark", "What's the old mark?")
+  }
+
+  ui.row(height: :fixed(9), () => {
+    ui.panel("Repaint a mark", width: :fixed(36), gap: 1, padding: (1, 0), () => {
+      ui.label(question, style: look.strong)
+      ui.text("Every lid that has the old mark gets the new one.")
+    })
+
+    lid(title, game.typed, "Tab gives up this repaint.")
+  })
+
+  ui.panel("Your round", height: :fill, padding: (1, 0), () => ui.scroll("marks", () => {
+    if game.roster.tins.is_empty() { ui.label("No tin has a mark yet.") } else { marks(game) }
+  }))
+}
+
 pub fn handle_keys(edit game: Game) {
+  handle_typing(edit game)
+  if keys.is_enter_pressed(help: "take the tin") {
+    game.finish_mark()
+  } else if ui.is_pressed(:tab) {
+    game.start_repaint()
+  }
+}
+
+pub fn handle_repaint_keys(edit game: Game) {
+  handle_typing(edit game)
+  if keys.is_enter_pressed(help: "done") {
+    if game.repaint?.old_mark is none { game.finish_old_mark() } else { game.finish_repaint() }
+  } else if ui.is_pressed(:tab) {
+    game.give_up_repaint()
+  }
+}
+
+fn handle_typing(edit game: Game) {
   ui.on_event(event => {
     :key(:char(char), :plain) = event else return false
     game.paint(char)
@@ -39,7 +71,19 @@ pub fn handle_keys(edit game: Game) {
   })
 
   if keys.is_backspace_pressed(help: "rub out") { game.erase() }
-  if keys.is_enter_pressed(help: "take the tin") { game.finish_mark() }
+}
+
+fn lid(title: Str, typed: Str, hint: Str) {
+  ui.panel(title, width: :fill, padding: (1, 0), () => ui.row(gap: 2, () => {
+    look.tin(typed + "·".repeat(max_mark_size - typed.size))
+    ui.text("\nType up to {max_mark_size} characters.\n\n{hint}", width: :fill)
+  }))
+}
+
+// These are in alphabetical order, so a mark's place in the list doesn't say whose it is.
+fn marks(game: Game) {
+  sorted = game.roster.tins.map(tin => tin.mark).sorted()
+  look.entry("Your marks", [Run { text: sorted.join("  "), style: look.strong }])
 }
 
 fn address_card(customer: Customer, others: Int) {

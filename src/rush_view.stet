@@ -22,6 +22,7 @@ pub fn show_ready(city: City, tins: Size, ticks: Size) {
     ui.text(
       "Read each lid, and type the number of its train, later its cart, and last its floor. Trains and carts get new numbers every day."
     )
+    ui.label("Until the rush starts, Tab repaints a mark.")
   })
 
   ui.row(

@@ -12,7 +12,28 @@ import ./week
 
 pub fn show(edit game: Game) {
   header(game)
-  ui.column(height: :fill, () => match game.phase {
+  ui.column(height: :fill, () => {
+    if game.repaint is some(repaint) {
+      morning_view.show_repaint(game, repaint)
+    } else {
+      show_phase(game)
+    }
+  })
+
+  handle_keys(edit game)
+  if game.repainted is some(done) {
+    ui.label("{done.old_mark} is now {done.new_mark}.", style: look.strong)
+  }
+
+  if game.refusal is some(refusal) {
+    ui.label(refusal.message, style: look.bad)
+  } else {
+    ui.key_help()
+  }
+}
+
+fn show_phase(game: Game) {
+  match game.phase {
     :marking(newcomers) => morning_view.show(game, newcomers)
     :ready => rush_view.show_ready(game.city, game.roster.tins.size, game.ticks_allowed())
     :sorting(rush) => {
@@ -21,13 +42,6 @@ pub fn show(edit game: Game) {
     }
     :evening(report) => evening_view.show(report)
     :payday => evening_view.show_payday(game.tallies)
-  })
-
-  handle_keys(edit game)
-  if game.refusal is some(refusal) {
-    ui.label(refusal.message, style: look.bad)
-  } else {
-    ui.key_help()
   }
 }
 
@@ -37,9 +51,15 @@ fn show_rush(rush: Rush, city: City, typed: Str) {
 }
 
 fn handle_keys(edit game: Game) {
+  if game.repaint is not none { return morning_view.handle_repaint_keys(edit game) }
+
   match game.phase {
     :marking(_) => morning_view.handle_keys(edit game)
-    :ready => if ui.is_pressed(:char(' '), help: "start the rush") { game.start_rush() }
+    :ready => if ui.is_pressed(:char(' '), help: "start the rush") {
+      game.start_rush()
+    } else if ui.is_pressed(:tab) {
+      game.start_repaint()
+    }
     :sorting(_) => rush_view.handle_keys(edit game)
     :evening(_) => if ui.is_pressed(:char(' '), help: "end the day") { game.end_day() }
     :payday => if ui.is_pressed(:char(' '), help: "work another week") { game.start_week() }

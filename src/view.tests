@@ -145,6 +145,101 @@ test "a mark that's taken can be changed on a terminal whose Backspace sends Ctr
   expect player.marks() == "KL12 KL13"
 }
 
+// What the morning's screen lists beside "Your marks", on its first line.
+fn marks_on(screen: Str) -> Text {
+  after = screen.cut_text("Your marks").1 else panic("no marks are listed")
+  after.cut_text("│").0.words().list().join(" ")
+}
+
+test "a mark that's repainted before the rush gives the day that it would have from the start" {
+  var player = Player.new(5), careful = Player.new(5)
+  expect player.press("TP1\rKS1\rTS3\rKP9\r").contains("Tab repaints a mark")
+  var screen = player.press("\t")
+  expect screen.contains("What's the old mark?") and marks_on(screen) == "KP9 KS1 TP1 TS3"
+  expect player.press("kp9\r").contains("What's the new mark for KP9?")
+  screen = player.press("kp2\r")
+  expect screen.contains("KP9 is now KP2.") and screen.contains("space start the rush")
+
+  screen = player.press(" ")
+  expect screen == careful.press("TP1\rKS1\rTS3\rKP2\r ") and screen.contains("Lunch bell in 1:22")
+  expect player.rush().lids().map(lid => lid.mark).join(" ") == "TP1 KS1 TS3 KP2"
+  screen = player.sort_correctly()
+  expect screen == careful.sort_correctly() and screen.contains(look.unbroken("··2 = floor 2"))
+}
+
+test "after a repaint I'm back with the same customer, and what I'd typed on their lid" {
+  var player = Player.new(5)
+  expect player.press("TP2\rKS").contains("Tab repaints")
+  screen = player.press("\tTP2\rTP1\r")
+  expect ["Imran Joshi", "K S · ·", "TP2 is now TP1."].all(cue => screen.contains(cue))
+  expect marks_on(screen) == "TP1"
+  expect not player.press("1").contains("is now")
+  expect player.press("\r").contains("Cyrus Shaikh") and player.marks() == "TP1 KS1"
+}
+
+test "a repaint refuses a blank, a mark that's on no lid and a fifth character" {
+  var player = Player.new(5)
+  before = player.press("TP1\r")
+  expect player.press("\t\r").contains("The lid needs a mark.")
+  expect player.press("TP\r").contains("No lid has that mark.")
+  expect player.press("1\r").contains("What's the new mark for TP1?")
+  expect player.press("\r").contains("The lid needs a mark.")
+  screen = player.press("ABCDE")
+  expect screen.contains("A B C D") and screen.contains("no more room")
+  expect player.press("\t") == before and before.contains("Imran") and before.contains("· · · ·")
+  expect marks_on(player.press("\tTP1\rTP1\r")) == "TP1" and player.game.repaint is none
+}
+
+test "a repaint refuses a mark that's on a tin that goes somewhere else, and I can correct it" {
+  var player = Player.new(5)
+  var screen = player.press("A\rB\r\tA\rB\r")
+  expect screen.contains("already on a tin that goes somewhere else") and screen.contains("B · · ·")
+  expect player.marks() == "A B"
+  screen = player.press(each("\x7fC\r", "\x08C\n"))
+  expect screen.contains("A is now C.") and not screen.contains("already")
+  expect player.marks() == "C B"
+}
+
+test "Tab gives up a repaint at either question, wherever it was started" {
+  var player = Player.new(5)
+  before = player.press(each("", "K", "A\rKS", "A\rB\rC\rD\r"))
+  expect player.press(each("\t", "\tX\r", "\tA\rZ")).contains("Repaint a mark")
+  expect player.press("\t") == before
+}
+
+test "Space doesn't start the rush in the middle of a repaint" {
+  var player = Player.new(5)
+  expect player.press(each("A\rB\rC\rD\r\t ", "A\rB\rC\rD\r\tA\r ")).contains("Marks are made of")
+  expect player.game.phase is :ready
+}
+
+test "a tin from an earlier day is fed at its own door under its new mark" {
+  var player = Player.new(5)
+  _ = player.press("A\rB\rC\rD\r")
+  player.idle_days(1)
+  expect player.press("\tB\rKS1\r").contains("Yusuf Iyer")
+  _ = player.start_rush()
+  expect player.rush().lids().map(lid => lid.mark).join(" ") == "A KS1 C D #4 #5 #6 #7"
+  expect player.addresses()[1] == Address { station: :kamalganj, building: :sitar_house, floor: 1 }
+  expect player.sort_correctly().contains("Fed 8 ")
+}
+
+test "a mark that two tins share is repainted on both" {
+  var player = Player.new(11)
+  _ = player.press("A\rB\rC\rD\r")
+  player.idle_days(1)
+  _ = player.press("E\rF\rG\rA\r\tA\rKL1\r ")
+  expect player.rush().lids().map(lid => lid.mark).join(" ") == "KL1 B C D E F G KL1"
+}
+
+test "on the fullest mornings, the mention of Tab and the news of a repaint fit" {
+  var player = Player { ..Player.new(), game: game_on(9, 1) }
+  if each(false, true) { player.mark_tins() }
+  screen = player.press("\t#10\rWWWW\r")
+  expect screen.contains("Tab repaints") and screen.contains("#10 is now WWWW.")
+  expect not screen.contains("…") and not screen.contains("for good")
+}
+
 test "tins go where the keys send them, right or wrong" (seed: u64, picks: [(u8, u8, u8); 4]) {
   var player = Player.new(seed)
   _ = player.start_rush()
@@ -536,6 +631,8 @@ test "after a month, all the marks and the whole report can be scrolled to" {
 
   page_down = "\x1b[6~".repeat(20)
   expect not player.press("").contains("#95") and player.press(page_down).contains("#95")
+  expect player.press("\t" + page_down).contains("#95")
+    and player.press("\t").contains("New customer")
 
   _ = player.start_rush()
   city = player.game.city
