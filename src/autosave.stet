@@ -12,9 +12,9 @@ const period = 500ms
 const needed = tasks.Notify.new()
 pub const ended = tasks.Notify.new()
 
-// This changes with each finished mark and each part of the day, but not with what's half-typed or
-// as a rush goes on.
-type Milestone { seed: u64, day: Size, tins: Size, part_of_day: Int }
+// This changes with each mark that's finished or repainted and each part of the day, but not with
+// what's half-typed or as a rush goes on.
+type Milestone { seed: u64, day: Size, marks: Text, part_of_day: Int }
 
 fn milestone(game: Game) -> Milestone {
   part_of_day = match game.phase {
@@ -25,7 +25,8 @@ fn milestone(game: Game) -> Milestone {
     :payday => 4
   }
 
-  Milestone { seed: game.seed, day: game.day, tins: game.roster.tins.size, part_of_day }
+  marks = game.roster.tins.map(tin => tin.mark[..]).join(" ")
+  Milestone { seed: game.seed, day: game.day, marks, part_of_day }
 }
 
 pub type Draft { contents: List<u8>, milestone: Milestone }

@@ -6,6 +6,7 @@ import server/scenarios {
   write_file,
 }
 import ./main
+import ./samples
 
 // A run of the program, and an emulator of its terminal.
 type Sitting { process: HostProcess, pane: tui.Pane, shown: Size = 0 }
@@ -200,6 +201,38 @@ test "a kill loses no mark, report or day that I've seen, however slow the disk"
 
     sitting = Sitting("--save a")
     expect sitting.press(" ").contains("Tuesday") and sitting.screen().contains("New customer")
+  })
+}
+
+test "a kill loses no repaint that I've been told of, however slow the disk" with scenarios {
+  scenarios.run(main.main, autostart: false, () => {
+    var sitting = Sitting("--seed 5 --save a")
+    set_disk_fault(:slow(each(1ms, 200ms)))
+    sitting.process.type_text(" TP2\r\tTP2\rTP1\r")
+    sitting.kill_at("TP2 is now TP1.")
+
+    sitting = Sitting("--save a")
+    screen = sitting.press(" ")
+    expect screen.contains("Imran Joshi") and screen.contains("Your marks  TP1     ")
+    sitting.process.type_text("b\rc\rd\r\tTP1\rA\r\tA\rZ\r")
+    sitting.kill_at("A is now Z.")
+
+    sitting = Sitting("--save a")
+    expect sitting.press(" ").contains("Today's trains")
+    expect sitting.press("\t").contains("Your marks  B  C  D  Z     ")
+  })
+}
+
+test "a game that was saved before there were repaints can be repainted" with scenarios {
+  scenarios.run(main.main, autostart: false, () => {
+    write_file("a", samples.save_from_before_repaints())
+    var sitting = Sitting("--seed 5 --save a")
+    opened = sitting.press(" ")
+    expect ["Imran Joshi", "K S · ·", "Your marks  TP2 "].all(cue => opened.contains(cue))
+    expect sitting.press("\tTP2\rTP1\r").contains("TP2 is now TP1.")
+    sitting.come_back()
+    screen = sitting.press(" ")
+    expect ["Imran Joshi", "K S · ·", "Your marks  TP1 "].all(cue => screen.contains(cue))
   })
 }
 

@@ -68,7 +68,12 @@ fn main() {
   sitting.kill()
 
   sitting = Sitting.resumed(400)
-  sitting.press("  ", "Lunch bell in 47:10")
+  sitting.press(" \t#398\r!\r", "#398 is now !.")
+  sitting.kill()
+
+  sitting = Sitting.resumed(400)
+  sitting.press(" \t", "Your marks  !  #0 ")
+  sitting.press("\t ", "Lunch bell in 47:10")
   started = Clock.monotonic()
   for sent in 1..=100 { sitting.press("2", "Terminus {400 - sent}") }
   sitting.press("", "Lunch bell in 47:00")
