@@ -1,7 +1,10 @@
 # Notes
 
 ## Open questions
-None.
+- Are the narrower limits worth one change to saving? A save is now refused if it's reached by a link
+  that leads out of a place that package.stet lists: a link that's named `*.lock`, is in a folder
+  that is, or is 25 or more names deep. Only a limit that allows every file avoids that. I took it
+  that they are.
 
 ## Rules that must always hold
 1. Two tins with different destinations never carry the same mark.

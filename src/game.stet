@@ -231,6 +231,7 @@ pub fn Game.start_repaint(edit self) {
   claim has_only_typed(old self, self) and @typed.is_empty()
   claim @repaint is some(asking) and asking.set_aside == old @typed and asking.old_mark is none
 
+  // allow(slow-guard): a lid has at most four characters.
   @repaint = Repaint { set_aside: Unfinished(@typed) }
   @clear_input()
 }

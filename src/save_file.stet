@@ -8,7 +8,13 @@ import tasks
 import ./game { Game }
 import ./save_format { Flaw }
 
-pub type Trouble = flawed(Flaw) | in_use | other_seed | replaced | disk(system.FsError)
+pub type Trouble =
+  | flawed(Flaw)
+  | in_use
+  | other_seed
+  | replaced
+  | linked_lock
+  | disk(system.FsError)
 
 pub fn Trouble.message(self) -> LogLine {
   match self {
@@ -16,6 +22,7 @@ pub fn Trouble.message(self) -> LogLine {
     :in_use => "another running game is using it"
     :other_seed => "it holds a game that was begun with another seed"
     :replaced => "something else has been put there"
+    :linked_lock => "its .lock file is a link"
     :disk(reason) => "{reason}"
   }
 }
@@ -120,7 +127,11 @@ fn lock_path(path: Path) -> Path {
 }
 
 fn take_lock(path: Path) -> io.File {
-  lock = io.open_to_write(lock_path(path), durable: false)
+  name = lock_path(path)
+
+  // Following a link here could make a file anywhere.
+  if io.stat_no_follow(name)?.kind is some(:link) { fail Trouble.linked_lock }
+  lock = io.open_to_write(name, durable: false)
   lock.lock(0s) catch io.Error { reason: :busy, .. } { fail Trouble.in_use }
   lock
 }

@@ -57,6 +57,12 @@ test "a file is in use, by any name, until its game ends" {
   expect open("a", Game.new(1), false).1.day == 2
 }
 
+test "a link in the lock's place isn't followed" {
+  file_details.make_symlink(each("other", "other.lock"), "a.lock")
+  expect open_any("a") fails Trouble.linked_lock
+  expect io.list_names(".") == ["a.lock"]
+}
+
 test "a save doesn't replace what somebody else has put there" {
   var file = open_any("a")
   other: List<u8> = each(saved(3), copy "hello".bytes)

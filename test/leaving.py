@@ -1,5 +1,6 @@
 #!/usr/bin/env python3
-"""Leaves the built program, PROGRAM, in ways that need a real terminal and a real disk."""
+"""Leaves the built program, PROGRAM, in ways that need a real terminal and a real disk, and
+checks which files it wrote."""
 import fcntl, os, pty, resource, select, signal, struct, termios, time
 
 
@@ -69,3 +70,40 @@ if hasattr(resource, "prlimit"):
     sitting.press("q", "Not saved to limited")
     assert sitting.exit_code() == 1
     come_back("limited", "1 tin", "Imran Joshi")
+
+
+def files(folder):
+    """Every file and link below the folder, with what it holds."""
+    paths = [os.path.join(at, name) for at, _, names in os.walk(folder) for name in names]
+    return {p: os.readlink(p) if os.path.islink(p) else open(p, "rb").read() for p in paths}
+
+
+def check_writes(file, written):
+    """Plays and comes back, and checks that just these files were made or changed."""
+    before = files(".")
+    sitting = begin(file)
+    sitting.press("\tTP1\rTP2\r", "TP1 is now TP2.")
+    os.write(sitting.terminal, b"\x03")
+    assert sitting.exit_code() == 130
+    come_back(file, "1 tin", "TP1 is now TP2.")
+    changed = {path for path, _ in before.items() ^ files(".").items()}
+    assert changed == {"./" + path for path in written}, f"{file} changed {changed}"
+
+
+# The limits in package.stet let a save be at any depth, or behind a link.
+for depth in range(30):
+    folder = "deep/" + ".d/" * depth
+    os.makedirs(folder)
+    check_writes(folder + "a", [folder + "a", folder + "a.lock"])
+
+for link, target in [("near", "deep/b"), ("far", folder + "b")]:
+    os.symlink(os.path.abspath(target), link)
+    check_writes(link, [link + ".lock", target, target + ".lock"])
+
+# They don't let a link lead out of a place that they list, as README.md says.
+for link in ["link.lock", folder + "c"]:
+    os.symlink(os.path.abspath("deep/c"), link)
+    before = files(".")
+    sitting = Sitting("--save", link)
+    sitting.press("", "access is denied")
+    assert sitting.exit_code() == 1 and files(".") == before
