@@ -16,14 +16,30 @@ import ./save_file { Trouble }
 import ./save_format
 
 // Apart from its lock, a file is only ever written whole, and by the one function that checks whose
-// it is.
+// it is. The lock is opened, but nothing is written to it.
 claim never uses files except [
   files.read,
-  save_file.take_lock,
+  io.open_to_write,
+  io.File.lock,
   file_changes.Snapshot.replace_if_unchanged,
 ]
 
+claim never uses io.open_to_write except [save_file.take_lock]
+claim never uses save_file.take_lock except [save_file.open, save_file.SaveFile.write]
 claim never uses file_changes.Snapshot.replace_if_unchanged except [save_file.SaveFile.write]
+
+// Those only write at the path that was opened, and that's the one that the player chose.
+claim before save_file.open(path, _, _) {
+  not save_file.open called and any cli.read<Options>(_, _, _, _, _) returned options {
+    if options.save is some(file) {
+      path.bytes == file.path().bytes
+    } else {
+      any settings.path(name) returned found {
+        name == "HOME/.lunchtin" and found is some(home) and path.bytes == home.bytes
+      }
+    }
+  }
+}
 
 // Marks on the Lunch Tin: invent your own delivery codes, then sort the lunch rush by them.
 data Options {

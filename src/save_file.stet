@@ -33,12 +33,18 @@ pub type SaveFile {
   // What this game may have left in the file. A save that fails may still have replaced it.
   own: List<List<u8>>,
 }
+  claim every method { @path.bytes == (old @path).bytes }
 
 // Returns the game in the file, or if there's no file, saves `fresh` there and returns that. With
 // `same_seed`, the game has to have been begun with fresh's seed.
 pub fn open(path: Path, fresh: Game, same_seed: Bool) -> (SaveFile, Game) fails Trouble {
   // Opening never replaces a file.
   claim before SaveFile.write(file, _) { file.own.is_empty() }
+
+  // It's for this path, and no other.
+  claim before SaveFile.write(file, _) { file.path.bytes == path.bytes }
+  claim before take_lock(locked) { locked.bytes == path.bytes }
+  claim if succeeds { result.0.path.bytes == path.bytes }
 
   {
     // A first look means that no lock is left beside a file that's refused.
@@ -65,6 +71,10 @@ pub fn SaveFile.write(edit self, contents: [u8]) fails Trouble {
   claim before Snapshot.replace_if_unchanged(seen, _, written) {
     written == contents and if seen.bytes is some(saved) { (old @own).has(saved) } else { true }
   }
+
+  // Nothing is written but this file and its lock.
+  claim before Snapshot.replace_if_unchanged(_, target, _) { target.bytes == (old @path).bytes }
+  claim before take_lock(locked) { locked.bytes == (old @path).bytes }
 
   claim every saved in @own { saved == contents or (old @own).has(saved) }
   claim if succeeds { Snapshot.replace_if_unchanged returned _ }
@@ -127,6 +137,12 @@ fn lock_path(path: Path) -> Path {
 }
 
 fn take_lock(path: Path) -> io.File {
+  claim before io.open_to_write(opened, _, _) {
+    any lock_path(save) returned beside {
+      save.bytes == path.bytes and opened.bytes == beside.bytes
+    }
+  }
+
   name = lock_path(path)
 
   // Following a link here could make a file anywhere.
