@@ -22,7 +22,8 @@ It needs a terminal of at least 80 by 24.
     tmp/main --seed 5 --save FILE   # that seed's game, kept in FILE
 
 - **Morning.** You see each new customer's station, building and floor once. Type up to four
-  characters on the lid, and press Enter. The mark is there for good.
+  characters on the lid, and press Enter. Until the rush starts, Tab repaints a mark: type the old
+  one and then the new, and every lid that had it is changed. Tab again gives that up.
 - **The rush.** Type the number of each tin's train, later its cart, and last its floor, before the
   lunch bell. `b` sends a tin back a stop. Once there's a tenth floor, floor 1 is `1` and Enter.
 - **Evening.** The report shows which marks you confused, how well your marks capture each part of
@@ -35,12 +36,23 @@ Space moves on. Esc pauses and shows the instructions, and `q` then quits. In a 
 ## Stopping and coming back
 The game saves itself. Leave by `q`, Ctrl-C, SIGTERM or closing the terminal, and it opens paused
 just where you stopped. If it's killed outright, you lose at most what's half-typed and the last two
-seconds of a rush. A finished mark and a finished rush are on the disk before the next screen shows,
-so on a very slow disk that screen waits.
+seconds of a rush. A finished mark, repaint or rush is on the disk before the next screen shows, so
+on a very slow disk that screen waits.
 
 A file that's damaged, in use by another game or begun with another `--seed` is refused, and left as
 it is. If saving fails during play, every screen says "Not saved" until it works again. An empty
 FILE.lock stays beside the save, and is how a second game knows that it's in use.
+
+## What it may write
+The game writes its save, a hidden file beside it that's renamed to become the save, and FILE.lock.
+If the save is a link, those are beside the file that it leads to.
+
+The limits in package.stet are enforced as it runs, but can't be made quite that narrow, since they
+have no way to name a file beside `--save`. They allow the `--save` file, ~/.lunchtin, anything
+that's named `*.lock` or is in a folder that is, and anything that's 25 or more names deep, so that
+a save still works there. The rest is left to the claims below, so `stet prove` fails if the code
+could write anywhere else. A save is refused if it's reached by a link that leads out of one of
+those places.
 
 ## How your code is scored
 One rule is exact. Suppose that the tins go to at least two floors, and that cutting the same number
@@ -54,9 +66,15 @@ together, such as one number for each pair of a station and a building, may get 
 
 ## What's proved
 **Marks**
-- Two tins with different destinations never carry the same mark, and a tin's mark and address
-  never change unless you give up the game. Any mark that isn't on a tin that goes elsewhere is
-  accepted, for the customer at the door. How keys become the mark on the lid is only tested.
+- Two tins with different destinations never carry the same mark. Unless you give up the game, a tin
+  keeps its customer and address, and its mark only changes at the Enter that ends a repaint. No
+  mark changes between the start of a rush and the next morning.
+- Any mark that isn't on a tin that goes elsewhere is accepted, for the customer at the door or in a
+  repaint, and any mark that's on a lid can be repainted. How keys become the mark on the lid is
+  only tested.
+- A repaint gives the new mark to just the lids that had the old one. It leaves the order of the
+  tins, the boards, the day, the waiting customers and all that's still to be drawn by lot as they
+  were. Finished or given up, it puts back what you'd typed on the customer's lid.
 - Every customer's station, building and floor is on its board, once, for the whole game. A floor's
   line is its own number.
 
@@ -99,9 +117,12 @@ together, such as one number for each pair of a station and a building, may get 
   report is true to its tins' journeys. That's because each rule is checked as the file is read, or
   the part is worked out again. Play is proved to keep every rule that's checked.
 - The city, the marked tins, and the waiting customers, the rush or the report are each read back
-  from their bytes just as they were written. That the whole game is, with its day, tallies, typing
-  and future customers, is only tested.
+  from their bytes just as they were written. That the whole game is, with its day, tallies, typing,
+  repaint and future customers, is only tested.
 - A practice game uses no files.
+- The game opens one save, which is the `--save` file or else ~/.lunchtin, and changes no file but
+  that and its lock, to which it writes nothing. That the lock is named FILE.lock, and that the
+  library's save leaves nothing else behind, is only tested.
 - Apart from the lock, a file is only written by the library's all-or-nothing save. That's only
   asked to replace nothing, or bytes that the running game has on record as its own. Opening a game
   only saves if there's nothing on that record. That the record begins as the file that was opened
@@ -110,9 +131,11 @@ together, such as one number for each pair of a station and a building, may get 
 These are about calls that finish. It isn't proved that the game never panics.
 
 ## What's only tested
-- When the game is saved: on leaving, before the screen after a mark or a rush, and as a rush goes
-  on. That the file holds a whole game after a kill, a power cut or a failed write, and that a slow
-  disk doesn't hold up a rush.
+- When the game is saved: on leaving, before the screen after a mark, a repaint or a rush, and as a
+  rush goes on. That the file holds a whole game after a kill, a power cut or a failed write, and
+  that a slow disk doesn't hold up a rush.
+- That a game that was saved before there were repaints opens, and that the limits let a save be at
+  any depth or behind a link.
 - That a game with stops shows the same screens as one without, for a week and a day.
 - Which files are refused and with what words, the lock, "Not saved" and the exit codes.
 - All that's drawn, including the number beside each line of the full boards, the lid on the desk
@@ -120,7 +143,7 @@ These are about calls that finish. It isn't proved that the game never panics.
 - That an address is seen once. Two games that differ only in who their marked tins are for get the
   same keys, and must show the same whole screen, with its colours, until the evening. That leaves
   out using a mark again, which is accepted only for the same address, and so gives that away.
-- What Backspace does, that a key with Alt does nothing, and that Ctrl-H and Ctrl-J work as
+- What Tab and Backspace do, that a key with Alt does nothing, and that Ctrl-H and Ctrl-J work as
   Backspace and Enter.
 - The exact time allowed on each of the first nine days, that the clock on the screen counts ten
   ticks to a second, and that a small terminal pauses the game.
@@ -132,4 +155,5 @@ These are about calls that finish. It isn't proved that the game never panics.
 
 ## What's checked at run time
 That an order suits the stop where it's given, that a rush's clock never runs past the bell, and
-that each step of the day, such as painting a lid or starting the rush, comes in its own phase.
+that each step of the day, such as painting a lid, repainting one or starting the rush, comes in its
+own phase.
