@@ -45,14 +45,15 @@ FILE.lock stays beside the save, and is how a second game knows that it's in use
 
 ## What it may write
 The game writes its save, a hidden file beside it that's renamed to become the save, and FILE.lock.
-If the save is a link, those are beside the file that it leads to.
+If the save is a link, those are beside the file that it leads to. A link that leads to nothing yet
+gets a lock of its own too.
 
 The limits in package.stet are enforced as it runs, but can't be made quite that narrow, since they
 have no way to name a file beside `--save`. They allow the `--save` file, ~/.lunchtin, anything
 that's named `*.lock` or is in a folder that is, and anything that's 25 or more names deep, so that
-a save still works there. The rest is left to the claims below, so `stet prove` fails if the code
-could write anywhere else. A save is refused if it's reached by a link that leads out of one of
-those places.
+a save still works there. The rest is left to the claims and tests below, which fail if the game
+writes anywhere else. A save is refused if it's reached by a link that's in one of the last two kinds
+of place, and leads out of it.
 
 ## How your code is scored
 One rule is exact. Suppose that the tins go to at least two floors, and that cutting the same number
