@@ -87,30 +87,29 @@ together, such as one number for each pair of a station and a building, may get 
   only if another could follow it. That the screen draws that board and that lid is only tested.
 - A tin that's delivered is at the station, building and floor that it was last sent to. Sending
   one tin moves no other, and the passing of time moves only those on vehicles.
-- Each order follows its own key, once, and each tick follows the timer. Without one of those the
-  rush doesn't change, and in a pause nothing in the game does, unless you give it up. The proof
-  stops at the terminal library's word that a key was pressed. That every key and tick gets through
+- A rush only changes at a sorting key or a tick of the clock, and each of those counts once. In a
+  pause nothing in the game changes, unless you give it up. That every key and tick reaches the game
   is only tested.
 - A tin that arrives never replaces the one in your hand, and you hold one whenever any is waiting.
   You clear one stop before going to another, which is one of those nearest the terminus.
-- A train takes 30 ticks of the clock, a cart 20 and a lift 10. You get at least 300, and 70 more
-  for each tin, and the rush ends just at the bell or the last delivery.
+- By the game's clock, a train takes 3 seconds, a cart 2 and a lift 1. You get at least 30 seconds,
+  and 7 more for each tin, and the rush ends just at the bell or the last delivery.
 
 **The report** (its contents, since drawing it is only tested)
 - It's on the rush as it ended. It counts as fed just the tins at their own door, counts the other
   deliveries as wrong doors, and lists the rest as late. The week's tally gets that number fed.
 - Its confusions are exactly your wrong orders. Each has that tin's mark, where you sent it, where
-  it should have gone and how its day ended. A lookalike belongs where you sent the tin. That one
-  is named, and is the most similar, is only tested.
+  it should have gone and how its day ended. If it says that you confused the mark with another,
+  that other belongs where you sent the tin. Finding the most similar mark is only tested.
 - It reads a code for each part of the address, from all of the day's tins. The code would misdirect
   none of them, the number captured is the number that it gets right, and the rest are listed.
 - A pattern that's written with `·` or `…` stands for just the marks that the legend says it does.
-  A guessed number on its own stands for those with just these digits.
+  A number on its own, such as 12, stands for the marks whose digits are just that number.
 - If the tins go to two floors or more, and every lid has its floor number in the same place, that
   code gives every tin its own floor, and all of them count as captured.
 
 **Quitting**
-- No screen ends the game, except at a `q` in a pause. Ctrl-C still ends it at any time.
+- No screen ends the game, except at a `q` in a pause. That Ctrl-C ends it too is only tested.
 - A game is only given up at a `y`, in answer to the question that `n` asks in a pause.
 
 **Saving**
@@ -120,14 +119,16 @@ together, such as one number for each pair of a station and a building, may get 
 - The city, the marked tins, and the waiting customers, the rush or the report are each read back
   from their bytes just as they were written. That the whole game is, with its day, tallies, typing,
   repaint and future customers, is only tested.
-- A practice game uses no files.
+- A practice game uses no files. That `--seed` on its own starts one is only tested.
 - The game opens one save, which is the `--save` file or else ~/.lunchtin, and changes no file but
-  that and its lock, to which it writes nothing. That the lock is named FILE.lock, and that the
-  library's save leaves nothing else behind, is only tested.
-- Apart from the lock, a file is only written by the library's all-or-nothing save. That's only
-  asked to replace nothing, or bytes that the running game has on record as its own. Opening a game
-  only saves if there's nothing on that record. That the record begins as the file that was opened
-  is only tested.
+  that and its lock, to which it writes nothing. That the lock is FILE.lock, beside the save, and
+  that saving leaves nothing else behind, is only tested.
+- The save is only ever written whole, by the library's all-or-nothing save. That what's written is
+  the game you're playing is only tested.
+- Saving only replaces a file whose contents the running game remembers as its own. That it
+  remembers the right contents, and that opening a game never replaces the file, is only tested. It
+  can mistake a copy of its previous save for its own, so quit before you put back a backup
+  (see REVIEWS.md).
 
 These are about calls that finish. It isn't proved that the game never panics.
 
