@@ -44,3 +44,46 @@ All of this was on the built program, through a terminal.
   its lock.
 - Games of 400 and 1,248 tins. Opening took at most 0.13 s, a repaint about 0.01 s, and the clock
   didn't drift over 20 s.
+
+## 2027-01-06, of 0d426b4
+I looked where the review above didn't, and found no new bug. Its bug is still there, by the same
+four steps.
+
+### For the owner to decide
+I saw each of these in the built program, and each could fairly be meant.
+- **The screen never says why saving fails, and `q` doesn't ask.** I cut the save to 50 bytes during
+  play, and marked a tin. The pause said only "Saving isn't working. The game will keep trying." The
+  reason came after `q`, when the whole game was gone, since the file is then refused as damaged.
+  Deleting the file before `q` saves everything, but nothing tells the player so.
+- **A save that's been made read-only is replaced all the same.** After `chmod 444 a`, I marked a tin
+  and quit, and the file had the new tin, with no warning. I could only try this as root.
+- **Deleting a link during play splits the game in two.** With `--save l`, where l led to t, I deleted
+  l and marked a tin. The game made l a plain file with 2 tins, and left t with 1, without a word.
+- **A rush goes on while the terminal is frozen,** as it might be on a bad connection. I stopped its
+  output for 90 seconds on Monday, and came back to "Late 4". SIGTERM takes 10 seconds in that
+  state, and the game is kept.
+- **A start with no terminal still makes a save.** `--save n </dev/null` fails, but leaves a game
+  with a random seed, so `--seed 5 --save n` is then refused.
+
+### What else I tried, with no bug
+In tests that I didn't commit:
+- 16 complete codes, each on 800 rounds of 1 to 12 days, with all digits, 01 for floor 1, the floor
+  in the middle, and two letters for a place among them. Every one got full credit.
+- Plain initials, in four orders, on 589 rounds. An initial that only one place had was always read.
+  Three rounds got full credit by luck though two places shared one, as README.md allows.
+- 600 reports on marks full of symbols, at widths from 80 to 119. The lists of late and unread marks
+  kept each one whole.
+
+On the built program, through a terminal:
+- A week played on the program from before repaints. Its saves opened at the same point after a
+  refusal, before a rush, with a digit waiting, on two evenings and on payday.
+- Ctrl-Z, followed by `fg`, `bg`, `kill`, leaving the shell or closing the terminal. Also SIGINT,
+  SIGQUIT, and a closed terminal with SIGHUP ignored. Nothing was lost.
+- 10,000 random keys over six days, with 100 stops. Each came back to the same screen.
+- Keys that arrive just after `q` or Ctrl-C, odd answers to "Give up this game?", Alt keys that
+  start an escape sequence, and odd options.
+- A save that's hard-linked, moved behind a link or in a renamed folder during play, a link that's
+  pointed at another game or loses its file, and one game's save as another's lock. A save keeps its
+  permissions.
+- Reports on up to 1,248 tins, nearly all sent wrong. Each came at once, and scrolled to its end
+  with no lag.
