@@ -1,4 +1,5 @@
 // These tests run the whole program on a simulated machine, stop it, and come back.
+import io
 import sim
 import extra/tui
 import server/scenarios {
@@ -345,5 +346,54 @@ test "a disk that has stopped answering doesn't hold up a rush's keys or its clo
     set_disk_fault(:ok)
     sitting.come_back()
     expect sitting.press(" ").contains("Trains 1")
+  })
+}
+
+fn contents_of(path: Str) -> List<u8> { read_file_bytes(path) else panic("{path} is missing") }
+
+fn copy_file(from: Str, to: Str) { write_file(to, contents_of(from)) }
+
+fn move_file(from: Path, to: Path) {
+  main_host().run_function(() => io.rename(from, to) catch e { panic("{e}") })
+}
+
+// The first screen of the game that's in this file.
+fn opening(path: Str) -> Text {
+  var sitting = Sitting("--save {path}")
+  screen = sitting.screen()
+  sitting.kill()
+  screen
+}
+
+test "a backup that I put back after giving up a game isn't overwritten" with scenarios {
+  scenarios.run(main.main, autostart: false, () => {
+    var sitting = Sitting("--seed 5 --save a")
+    _ = sitting.press(" TP1\rKS1\rTS3\r")
+    sitting.come_back()
+    backup = contents_of("a")
+    copy_file("a", "bak")
+    _ = sitting.press("ny")
+    move_file("bak", "a")
+    expect sitting.quit() == 1 and sitting.process.stderr().contains("Not saved")
+    expect contents_of("a") == backup and opening("a").contains("with 3 tins")
+  })
+}
+
+test "the save before the latest is left alone, and saving works once it's gone" with scenarios {
+  scenarios.run(main.main, autostart: false, () => {
+    var sitting = Sitting("--seed 5 --save a")
+    _ = sitting.press(" TP1\r")
+    copy_file("a", "bak")
+    _ = sitting.press("KS1\r")
+    copy_file("bak", "a")
+    expect sitting.press("TS3\r").contains("Not saved")
+    wait(3s)
+    expect contents_of("a") == contents_of("bak")
+
+    move_file("a", "old")
+    wait(2s)
+    expect not sitting.screen().contains("Not saved")
+    sitting.kill()
+    expect opening("a").contains("with 3 tins") and opening("old").contains("with 1 tin ")
   })
 }
