@@ -71,6 +71,35 @@ test "a save doesn't replace what somebody else has put there" {
   expect io.read("a") == other
 }
 
+// There are few of these, so that what I put there is often what the game saved, or tried to.
+type Day = Int where 1 <= it <= 3
+
+type Step = save(Day) | failing_save(Day, u8) | put(Day) | delete
+
+test "a save replaces an exact copy of the latest one, and nothing else" (steps: List<Step>) {
+  run_as_written()  // The steps say when the disk fails.
+  games = [saved(1), saved(2), saved(3)]
+  var file = open_any("a"), latest = games[0]
+  for step in steps {
+    if step is :put(day) { io.save("a", games[day - 1]) }
+    if step is :delete { io.remove("a") }
+    if step is :failing_save(_, changes) { Fs.failing_changes = [changes % 8] }
+    :save(day) | :failing_save(day, _) = step else continue
+
+    found = file_changes.snapshot("a").bytes
+    var trouble: Trouble? = none
+    file.write(games[day - 1]) catch e { trouble = e }
+    Fs.failing_changes = []
+    left = file_changes.snapshot("a").bytes
+    if found is some(mine) and mine != latest {
+      expect trouble == :replaced and left == found
+    } else {
+      if step is :save(_) { expect trouble is none and left == games[day - 1] }
+      if left is some(written) { latest = written }
+    }
+  }
+}
+
 test "a game whose folder is deleted and made again is saved there, and is still in use" {
   io.make_folders("d")
   var file = open_any("d/a")
