@@ -25,6 +25,8 @@
     order of the tins and the clock are as they would have been.
 13. No mark changes between the start of a rush and the next morning.
 14. The game writes only its save, and what that needs beside it.
+15. The game never overwrites what I've put in its save's place, even an earlier save of the same
+    game. README.md has the limits.
 
 ## Other rules
 - A mark is made of ASCII capitals, digits and symbols, with no spaces. Small letters become capitals.
@@ -80,6 +82,7 @@
 - While the latest save has failed, every screen says "Not saved", and the game keeps trying. It
   saves once more on leaving. If that fails it says so on standard error, and q exits with 1.
 - If something else is put in the saved game's place during play, it's left alone, and saving fails
-  until it's gone. A saved game that's deleted during play is written again.
+  until it's gone. Only an exact copy of the latest save counts as the game's own.
+- A saved game that's deleted during play is written again.
 - A link to a saved game is in use whenever that game is. A copy or a hard link is another game.
 - A saved game is refused if FILE.lock can't be opened or made beside it, or by rule 14 is a link.

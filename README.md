@@ -43,6 +43,14 @@ A file that's damaged, in use by another game or begun with another `--seed` is 
 it is. If saving fails during play, every screen says "Not saved" until it works again. An empty
 FILE.lock stays beside the save, and is how a second game knows that it's in use.
 
+Whatever you put in the save's place during play is left alone, even an earlier save of the same
+game, and saving fails until it's gone. Only an exact copy of the latest save counts as the game's
+own. Two limits remain:
+- A save checks the file and then renames another over it. What you put there between the two is
+  lost. That's an instant, unless the disk hangs just then.
+- A save that fails may still have replaced the file, so the game looks at once. If it can't read a
+  game there, an exact copy of that failed save counts as its own too, until it can.
+
 ## What it may write
 The game writes its save, a hidden file beside it that's renamed to become the save, and FILE.lock.
 If the save is a link, those are beside the file that it leads to. A link that leads to nothing yet
@@ -125,10 +133,10 @@ together, such as one number for each pair of a station and a building, may get 
   that saving leaves nothing else behind, is only tested.
 - The save is only ever written whole, by the library's all-or-nothing save. That what's written is
   the game you're playing is only tested.
-- Saving only replaces a file whose contents the running game remembers as its own. That it
-  remembers the right contents, and that opening a game never replaces the file, is only tested. It
-  can mistake a copy of its previous save for its own, so quit before you put back a backup
-  (see REVIEWS.md).
+- Saving only replaces a file that it finds to be an exact copy of the latest save, or of a failed
+  one that's still in doubt. Once a save has worked, no earlier one counts. That the game first
+  remembers the file that it opened, that it settles the doubt, and that opening a game never
+  replaces the file, is only tested.
 
 These are about calls that finish. It isn't proved that the game never panics.
 

@@ -4,7 +4,6 @@ import file_changes { Snapshot }
 import io
 import system
 import tasks
-import tasks
 import ./game { Game }
 import ./save_format { Flaw }
 
@@ -30,8 +29,10 @@ pub fn Trouble.message(self) -> LogLine {
 pub type SaveFile {
   path: Path,
   lock: io.File,
-  // What this game may have left in the file. A save that fails may still have replaced it.
-  own: List<List<u8>>,
+  // What this game opened, or last left in the file.
+  latest: List<u8>?,
+  // A save that fails may still have replaced the file, so it's kept here until a look has told.
+  in_doubt: List<u8>? = none,
 }
   claim every method { @path.bytes == (old @path).bytes }
 
@@ -39,7 +40,7 @@ pub type SaveFile {
 // `same_seed`, the game has to have been begun with fresh's seed.
 pub fn open(path: Path, fresh: Game, same_seed: Bool) -> (SaveFile, Game) fails Trouble {
   // Opening never replaces a file.
-  claim before SaveFile.write(file, _) { file.own.is_empty() }
+  claim before SaveFile.write(file, _) { file.latest is none and file.in_doubt is none }
 
   // It's for this path, and no other.
   claim before SaveFile.write(file, _) { file.path.bytes == path.bytes }
@@ -53,7 +54,7 @@ pub fn open(path: Path, fresh: Game, same_seed: Bool) -> (SaveFile, Game) fails 
     lock = take_lock(path)
     found = look(path)
     game = game_in(found, fresh, same_seed)
-    var file = SaveFile { path, lock, own: if found is some(contents) { [contents] } else { [] } }
+    var file = SaveFile { path, lock, latest: found }
     if found is none { file.write(save_format.encode(game)) }
     (file, game)
   } catch e {
@@ -67,27 +68,38 @@ pub fn open(path: Path, fresh: Game, same_seed: Bool) -> (SaveFile, Game) fails 
 
 // Replaces the whole file with these contents, or else leaves a whole game there.
 pub fn SaveFile.write(edit self, contents: [u8]) fails Trouble {
-  // All that's ever replaced is what this game opened or wrote.
+  // All that's ever replaced is this game's latest save.
   claim before Snapshot.replace_if_unchanged(seen, _, written) {
-    written == contents and if seen.bytes is some(saved) { (old @own).has(saved) } else { true }
+    written == contents
+      and (seen.bytes is none or seen.bytes == old @latest or seen.bytes == old @in_doubt)
   }
 
   // Nothing is written but this file and its lock.
   claim before Snapshot.replace_if_unchanged(_, target, _) { target.bytes == (old @path).bytes }
   claim before take_lock(locked) { locked.bytes == (old @path).bytes }
 
-  claim every saved in @own { saved == contents or (old @own).has(saved) }
+  // Once a save has worked, no earlier one counts as this game's. Nothing else ever starts to.
+  claim if succeeds {
+    @latest is some(saved) and saved == contents and @in_doubt is none
+  }
+
+  claim @latest == old @latest
+    or (@latest is some(saved) and (saved == contents or @latest == old @in_doubt))
+  claim if @in_doubt is some(tried) { tried == contents or @in_doubt == old @in_doubt }
   claim if succeeds { Snapshot.replace_if_unchanged returned _ }
 
   {
     path = @path
-    found = aside(() => look(path))
-    if found is some(saved) and not @own.has(saved) { fail Trouble.replaced }
+    found = @find_own()
     @keep_lock()
 
-    @own.retain(saved => found == some(saved))
-    @own.push(copy contents)
-    aside(() => Snapshot { bytes: found }.replace_if_unchanged(path, contents))
+    @in_doubt = copy contents
+    aside(() => Snapshot { bytes: found }.replace_if_unchanged(path, contents)) catch e {
+      _ = @find_own()
+      fail e
+    }
+
+    @latest = @in_doubt.take()
 
     // If the name was a link to nothing, it has only now got a file to lead to.
     if found is none { @keep_lock() }
@@ -98,6 +110,17 @@ pub fn SaveFile.write(edit self, contents: [u8]) fails Trouble {
       io.Error(error) => Trouble.disk(error.reason)
     }
   }
+}
+
+// Returns the latest save, or none if it's missing, and fails if something else is in its place.
+fn SaveFile.find_own(edit self) -> List<u8>? {
+  path = @path
+  found = aside(() => look(path))
+  tried = @in_doubt.take()
+  if found is none { return none }
+  if found == tried { @latest = tried }
+  if found != @latest { fail Trouble.replaced }
+  found
 }
 
 // Lets other tasks run while `f` waits for the disk. It isn't abandoned at a cancel, since it might
