@@ -3,8 +3,8 @@ import io
 import sim
 import extra/tui
 import server/scenarios {
-  HostProcess, main_host, power_loss, read_file_bytes, set_disk_fault, start_command, wait,
-  write_file,
+  HostProcess, main_host, power_loss, read_file_bytes, remove_file, set_disk_fault, start_command,
+  wait, write_file,
 }
 import ./main
 import ./samples
@@ -395,5 +395,34 @@ test "the save before the latest is left alone, and saving works once it's gone"
     expect not sitting.screen().contains("Not saved")
     sitting.kill()
     expect opening("a").contains("with 3 tins") and opening("old").contains("with 1 tin ")
+  })
+}
+
+const advice = "Moving that away lets this game be saved."
+
+test "the pause says why a save that was cut short isn't replaced, and what to do" with scenarios {
+  scenarios.run(main.main, autostart: false, () => {
+    (name, shown) = each(("a", "Not saved to a:"), ("x".repeat(199) + "y", "xxxxy:"))
+    var sitting = Sitting("--seed 5 --save {name}")
+    _ = sitting.press(" TP1\r")
+    write_file(name, contents_of(name)[..50])
+    _ = sitting.press("KS1\r")
+    pause = sitting.press("\x1b")
+    cues = [
+      shown[..],
+      "something else has been put there",
+      advice,
+      "Quitting loses what isn't saved.",
+      "Monday, week 1, with 2 tins",
+      "Saturday.",
+      "q quit",
+    ]
+    expect cues.filter(cue => not pause.contains(cue)) == []
+
+    remove_file(name)
+    wait(2s)
+    ordinary = sitting.screen()
+    expect sitting.quit() == 0
+    expect opening(name) == ordinary and ordinary.contains("with 2 tins")
   })
 }
