@@ -426,3 +426,35 @@ test "the pause says why a save that was cut short isn't replaced, and what to d
     expect opening(name) == ordinary and ordinary.contains("with 2 tins")
   })
 }
+
+type Mishap = text_there | nothing_in_it | game_there | folder_there | no_folder | full | no_sync
+
+test "however saving fails, the pause gives q's reason, and advice if it would help"
+    with scenarios {
+  scenarios.run(main.main, autostart: false, () => {
+    write_file("d/other", "")
+    name = "d/" + each("", "x".repeat(200), "箱".repeat(60), "\t\n".repeat(40)) + ".save"
+    var sitting = Sitting("--seed 5 --save '{name}'")
+    mishap = each(Mishap.all)
+    match mishap {
+      :text_there => write_file(name, "hello")
+      :nothing_in_it => write_file(name, "")
+      :game_there => write_file(name, samples.save_from_before_repaints())
+      :folder_there => {
+        remove_file(name)
+        write_file("{name}/b", "")
+      }
+      :no_folder => move_file("d", "e")
+      :full => set_disk_fault(:full)
+      :no_sync => set_disk_fault(:error)
+    }
+
+    _ = sitting.press(" TP1\r")
+    pause = sitting.press("\x1b")
+    expect sitting.quit() == 1
+    reason = sitting.process.stderr().cut_last(':').1 else panic("q gave no reason")
+    cues = ["Not saved to d/", ".save:", reason.trim(), "Quitting loses", "1 tin", "Saturday."]
+    expect cues.filter(cue => not pause.contains(cue)) == []
+    expect pause.contains(advice) == (mishap is not :no_folder | :full | :no_sync)
+  })
+}
