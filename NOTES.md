@@ -81,6 +81,9 @@
   The file is left untouched. With no home folder and neither option, the line suggests `--save`.
 - While the latest save has failed, every screen says "Not saved", and the game keeps trying. It
   saves once more on leaving. If that fails it says so on standard error, and q exits with 1.
+- While saving fails, the pause names the file, gives the reason and warns that quitting loses what
+  isn't saved, in place of its opening lines. A long name loses its middle. If something else is in
+  the save's place, even a folder or a pipe, it says that moving that away lets this game be saved.
 - If something else is put in the saved game's place during play, it's left alone, and saving fails
   until it's gone. Only an exact copy of the latest save counts as the game's own.
 - A saved game that's deleted during play is written again.

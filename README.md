@@ -40,8 +40,9 @@ seconds of a rush. A finished mark, repaint or rush is on the disk before the ne
 on a very slow disk that screen waits.
 
 A file that's damaged, in use by another game or begun with another `--seed` is refused, and left as
-it is. If saving fails during play, every screen says "Not saved" until it works again. An empty
-FILE.lock stays beside the save, and is how a second game knows that it's in use.
+it is. If saving fails during play, every screen says "Not saved" until it works again, and the
+pause says why. Quitting then loses what isn't saved. An empty FILE.lock stays beside the save, and
+is how a second game knows that it's in use.
 
 Whatever you put in the save's place during play is left alone, even an earlier save of the same
 game, and saving fails until it's gone. Only an exact copy of the latest save counts as the game's
@@ -147,7 +148,8 @@ These are about calls that finish. It isn't proved that the game never panics.
 - That a game that was saved before there were repaints opens, and that the limits let a save be at
   any depth or behind a link.
 - That a game with stops shows the same screens as one without, for a week and a day.
-- Which files are refused and with what words, the lock, "Not saved" and the exit codes.
+- Which files are refused and with what words, the lock, "Not saved", what the pause says of it, and
+  the exit codes.
 - All that's drawn, including the number beside each line of the full boards, the lid on the desk
   and the map.
 - That an address is seen once. Two games that differ only in who their marked tins are for get the

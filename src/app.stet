@@ -1,22 +1,23 @@
 // The whole interface: the game, or the instructions, which are shown at the start and in a pause.
 // The game's clock and keys only work while the game is on the screen.
+import unicode
 import extra/term_ui as ui
 import extra/tui { Run }
 import ./game { Game, keeps_customers }
 import ./keys
 import ./look
 import ./roster { max_mark_size }
+import ./save_file { Trouble }
 import ./view
 import ./week
 
 const min_columns = 80
 const min_rows = 24
 
-table Keeping | note: Str {
-  practice    | "This is a practice game. Nothing is saved."
-  saved       | "The game saves itself, so stop when you like."
-  not_saved   | "Saving isn't working. The game will keep trying."
-}
+// The columns that the pause needs for the rest of the line that names the save.
+const beside_name = 43
+
+type Keeping = practice | saved | not_saved(file: Text, trouble: Trouble)
 
 pub type App {
   pub readonly game: Game,
@@ -32,8 +33,8 @@ pub fn App.practice(seed: u64) -> App { App { game: Game.new(seed), seed } }
 
 pub fn App.saved(game: Game, seed: u64?) -> App { App { game, keeping: :saved, seed } }
 
-pub fn App.set_saved(edit self, is_saved: Bool) {
-  @keeping = if is_saved { :saved } else { :not_saved }
+pub fn App.set_trouble(edit self, file: Str, trouble: Trouble?) {
+  @keeping = if trouble is some(reason) { :not_saved(file, reason) } else { :saved }
 }
 
 pub fn new_game(seed: u64?) -> Game { Game.new(seed else u64(Random.below(Int.max_value()))) }
@@ -108,7 +109,7 @@ pub fn App.show(edit self) {
 
   ui.with_size((columns, rows) => {
     if columns < min_columns or rows < min_rows {
-      if @keeping is :not_saved { warning() }
+      if @keeping is :not_saved(_, _) { warning() }
       ui.text(
         "Paused. Make the terminal at least {min_columns} by {min_rows}, or quit with Ctrl-C."
       )
@@ -121,7 +122,7 @@ pub fn App.show(edit self) {
 
       if keys.is_any_pressed() { @is_asking = false }
     } else if @is_paused {
-      instructions(@game, @keeping)
+      instructions(@game, @keeping, columns)
       if ui.is_pressed(:char(' '), help: "play") or ui.is_pressed(:escape) { @is_paused = false }
       if ui.is_pressed(:char('n'), help: "new game") or ui.is_pressed(:char('N')) {
         @is_asking = true
@@ -134,7 +135,7 @@ pub fn App.show(edit self) {
       if ui.is_pressed(:escape, help: "pause, help or quit") { @is_paused = true }
     }
 
-    if @keeping is :not_saved and columns >= min_columns and rows >= min_rows {
+    if @keeping is :not_saved(_, _) and columns >= min_columns and rows >= min_rows {
       ui.overlay(:bottom_right, warning)
     }
   })
@@ -154,18 +155,27 @@ fn question(game: Game) {
   })
 }
 
-fn instructions(game: Game, keeping: Keeping) {
+fn instructions(game: Game, keeping: Keeping, columns: Int) {
   ui.panel("", height: :fill, gap: 1, padding: (3, 0), () => {
     ui.row(height: :fit, gap: 4, () => {
       look.tin("KL3")
       ui.column(width: :fill, gap: 1, () => {
         ui.label("MARKS ON THE LUNCH TIN", style: look.heading)
-        ui.text(
-          "You carry home-cooked lunches across the city. There's no room on a lid for an address, so you'll have to invent a code."
-        )
+
+        // There isn't room for both this and the reason that saving fails.
+        if keeping is not :not_saved(_, _) {
+          ui.text(
+            "You carry home-cooked lunches across the city. There's no room on a lid for an address, so you'll have to invent a code."
+          )
+        }
+
         ui.column(() => {
           ui.label(standing(game), style: look.strong)
-          ui.label(keeping.note)
+          match keeping {
+            :practice => ui.label("This is a practice game. Nothing is saved.")
+            :saved => ui.label("The game saves itself, so stop when you like.")
+            :not_saved(file, trouble) => explain(shortened(file, columns - beside_name), trouble)
+          }
         })
       })
     })
@@ -183,6 +193,25 @@ fn instructions(game: Game, keeping: Keeping) {
       "See which marks you confused, and what your code captures. Tomorrow there'll be more customers, and more places with names alike. Payday is on Saturday.",
     )
   })
+}
+
+fn explain(file: Str, trouble: Trouble) {
+  ui.label("Saving isn't working. The game will keep trying.")
+  ui.label("Not saved to {file}:", style: look.bad)
+  ui.text("{trouble.message()}.", style: look.bad)
+  if trouble.is_obstacle() { ui.label("Moving that away lets this game be saved.") }
+  ui.label("Quitting loses what isn't saved.", style: look.strong)
+}
+
+// Leaves out the middle of a name that's too wide.
+fn shortened(file: Str, columns: Size) -> Text {
+  name = file.replace("\t", "?")  // A tab's width depends on where it is.
+  if tui.display_width(name) <= columns { return name }
+
+  half = columns / 2
+  var end = unicode.graphemes(name.last_bytes(4 * half))
+  while tui.display_width(end.rest) > half { _ = end.next() }
+  tui.truncate(name, half) + end.rest
 }
 
 fn step(name: Str, text: Str) { look.entry(name, [Run { text }]) }

@@ -233,7 +233,7 @@ test "the twins are compared in the morning, in a pause, and in every state of t
 
 test "a failed save is shown in every part of the day, and on a terminal that's too small" {
   var app = App.saved(game_on(6, 1), none), session = ui.Session.new((80, 24))
-  app.set_saved(false)
+  app.set_trouble("a", :replaced)
   for (keys, cue) in [
     (" ", "New customer"),
     ("a\rb\rc\rd\r", "Today's trains"),
@@ -251,6 +251,16 @@ test "a failed save is shown in every part of the day, and on a terminal that's 
 
   session.resize(each((79, 24), (20, 1)))
   expect press(edit session, edit app, "").contains("Not saved")
+}
+
+test "the pause has room for the longest reason and the advice, and keeps the instructions" {
+  var app = App.saved(game_on(9, 1), none), session = ui.Session.new((80, 24))
+  name = "x".repeat(37)
+  app.set_trouble(name, :disk(:not_file))
+  screen = press(edit session, edit app, "")
+  expect screen.contains("Not saved to {name}:") and not screen.contains("…")
+  cues = ["used here.", "Moving that away", "Quitting loses", "Saturday.", "q quit"]
+  expect cues.filter(cue => not screen.contains(cue)) == []
 }
 
 // One game played straight through, and the same game played with stops.

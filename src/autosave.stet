@@ -2,7 +2,7 @@
 // hold up the keys or the clock, and the screen only waits for it at a milestone.
 import tasks
 import ./game { Game }
-import ./save_file { SaveFile }
+import ./save_file { SaveFile, Trouble }
 import ./save_format
 
 // A kill may lose two seconds of a rush, which leaves the disk plenty of time.
@@ -35,14 +35,14 @@ fn draft(game: Game) -> Draft {
   Draft { contents: save_format.encode(game), milestone: milestone(game) }
 }
 
-pub shared port Drafts = Outbox { offer, is_holding_up, is_failing, next, finish }
+pub shared port Drafts = Outbox { offer, is_holding_up, trouble, next, finish }
 
 pub type Outbox {
   latest: Draft,
   is_changed: Bool = false,
   // Of the last save that ended.
   tried: Milestone,
-  has_failed: Bool = false,
+  failure: Trouble? = none,
 }
 
 // For a game that's already saved.
@@ -57,22 +57,22 @@ fn Outbox.offer(edit self, take offered: Draft) {
 
 fn Outbox.is_holding_up(self) -> Bool { @latest.milestone != @tried }
 
-fn Outbox.is_failing(self) -> Bool { @has_failed }
+fn Outbox.trouble(self) -> Trouble? { @failure }
 
 fn Outbox.next(edit self) -> Draft? {
-  if replace(edit @is_changed, false) or @has_failed { @latest } else { none }
+  if replace(edit @is_changed, false) or @failure is not none { @latest } else { none }
 }
 
-fn Outbox.finish(edit self, tried: Milestone, has_failed: Bool) {
-  (@tried, @has_failed) = (tried, has_failed)
+fn Outbox.finish(edit self, tried: Milestone, failure: Trouble?) {
+  (@tried, @failure) = (tried, failure)
   ended.wake_all()
 }
 
-// Call this before drawing the game. Returns false if the latest save failed.
-pub fn keep(game: Game) -> Bool {
+// Call this before drawing the game. Returns why it isn't saved, if it isn't.
+pub fn keep(game: Game) -> Trouble? {
   Drafts.offer(draft(game))
   _ = ended.wait_until(() => not Drafts.is_holding_up())
-  not Drafts.is_failing()
+  Drafts.trouble()
 }
 
 // Saves what's passed to `keep`, until it's canceled.
@@ -82,8 +82,8 @@ pub fn run(edit file: SaveFile) {
     if tasks.is_canceled() { return }
 
     next = Drafts.next() else continue
-    var has_failed = false
-    file.write(next.contents) catch _ { has_failed = true }
-    Drafts.finish(next.milestone, has_failed)
+    var failure: Trouble? = none
+    file.write(next.contents) catch e { failure = e }
+    Drafts.finish(next.milestone, failure)
   }
 }

@@ -80,11 +80,11 @@ fn practise(seed: u64) -> u8 {
 }
 
 // Returns the game as it was left.
-fn run_saved_view(take app: App, screen: terminal.Screen) -> (ui.Ending, Game) {
+fn run_saved_view(take app: App, name: Str, screen: terminal.Screen) -> (ui.Ending, Game) {
   options = ui.Options { ..ui_options, redraw_on: autosave.ended }
   ending = with ScreenIo = screen.io() {
     ui.run(edit app, options, (edit draft, edit provider) => with ui.View = edit provider {
-      draft.set_saved(autosave.keep(draft.game))
+      draft.set_trouble(name, autosave.keep(draft.game))
       draft.show()
     })
   }
@@ -98,7 +98,10 @@ fn play_saved(path: Path, seed: u64?) -> u8 {
   var file = opened, unsaved: Trouble? = none
   exit_code = run_on_screen(screen => {
     (_, (ending, left)) = with Drafts = Outbox.new(game) {
-      tasks.race(() => autosave.run(edit file), () => run_saved_view(App.saved(game, seed), screen))
+      tasks.race(
+        () => autosave.run(edit file),
+        () => run_saved_view(App.saved(game, seed), path.display(), screen),
+      )
     }
 
     // The terminal is still ours, so a second Ctrl-C can't cut this short.

@@ -26,6 +26,9 @@ pub fn Trouble.message(self) -> LogLine {
   }
 }
 
+// Whether a save failed because something else is in its place.
+pub fn Trouble.is_obstacle(self) -> Bool { self is :replaced | :disk(:is_folder | :not_file) }
+
 pub type SaveFile {
   path: Path,
   lock: io.File,
