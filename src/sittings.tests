@@ -458,3 +458,48 @@ test "however saving fails, the pause gives q's reason, and advice if it would h
     expect pause.contains(advice) == (mishap is not :no_folder | :full | :no_sync)
   })
 }
+
+// Each save makes a new file, which has another Stat.
+fn stat_of(path: Path) -> io.Stat? {
+  main_host().run_function(() => io.stat(path) catch e { panic("{e}") })
+}
+
+test "an idle game leaves its save alone, and writes it again if it's deleted" with scenarios {
+  scenarios.run(main.main, autostart: false, () => {
+    var sitting = Sitting("--seed 5 --save a")
+    _ = sitting.press(" TP1\r\x1b")
+    written = stat_of("a")
+    wait(5s)
+    expect stat_of("a") == written
+
+    copy_file("a", "bak")
+    move_file("bak", "a")
+    copied = stat_of("a")
+    wait(5s)
+    expect copied != written and stat_of("a") == copied
+
+    remove_file("a")
+    wait(2s)
+    sitting.kill()
+    expect not sitting.process.terminal_output().contains("Not saved")
+    expect opening("a").contains("with 1 tin ")
+  })
+}
+
+test "a pause tells me that the save's folder has gone, and that it's back" with scenarios {
+  scenarios.run(main.main, autostart: false, () => {
+    write_file("d/other", "")
+    var sitting = Sitting("--seed 5 --save d/a")
+    ordinary = sitting.press(" TP1\r\x1b")
+    written = stat_of("d/a")
+    move_file("d", "e")
+    wait(2s)
+    pause = sitting.screen()
+    expect pause.contains("Not saved to d/a:") and pause.contains("no such file or folder")
+    expect not pause.contains(advice)
+
+    move_file("e", "d")
+    wait(2s)
+    expect sitting.screen() == ordinary and stat_of("d/a") == written
+  })
+}
