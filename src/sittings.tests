@@ -6,8 +6,10 @@ import server/scenarios {
   HostProcess, main_host, power_loss, read_file_bytes, remove_file, set_disk_fault, start_command,
   wait, write_file,
 }
+import ./game { game_on }
 import ./main
 import ./samples
+import ./save_format
 
 // A run of the program, and an emulator of its terminal.
 type Sitting { process: HostProcess, pane: tui.Pane, shown: Size = 0 }
@@ -429,6 +431,22 @@ test "the pause says why a save that was cut short isn't replaced, and what to d
 
 type Mishap = text_there | nothing_in_it | game_there | folder_there | no_folder | full | no_sync
 
+// The save has to be in the folder d.
+fn Mishap.befall(self, name: Str) {
+  match self {
+    :text_there => write_file(name, "hello")
+    :nothing_in_it => write_file(name, "")
+    :game_there => write_file(name, samples.save_from_before_repaints())
+    :folder_there => {
+      remove_file(name)
+      write_file("{name}/b", "")
+    }
+    :no_folder => move_file("d", "e")
+    :full => set_disk_fault(:full)
+    :no_sync => set_disk_fault(:error)
+  }
+}
+
 test "however saving fails, the pause gives q's reason, and advice if it would help"
     with scenarios {
   scenarios.run(main.main, autostart: false, () => {
@@ -436,19 +454,7 @@ test "however saving fails, the pause gives q's reason, and advice if it would h
     name = "d/" + each("", "x".repeat(200), "箱".repeat(60), "\t\n".repeat(40)) + ".save"
     var sitting = Sitting("--seed 5 --save '{name}'")
     mishap = each(Mishap.all)
-    match mishap {
-      :text_there => write_file(name, "hello")
-      :nothing_in_it => write_file(name, "")
-      :game_there => write_file(name, samples.save_from_before_repaints())
-      :folder_there => {
-        remove_file(name)
-        write_file("{name}/b", "")
-      }
-      :no_folder => move_file("d", "e")
-      :full => set_disk_fault(:full)
-      :no_sync => set_disk_fault(:error)
-    }
-
+    mishap.befall(name)
     _ = sitting.press(" TP1\r")
     pause = sitting.press("\x1b")
     expect sitting.quit() == 1
@@ -501,5 +507,60 @@ test "a pause tells me that the save's folder has gone, and that it's back" with
     move_file("e", "d")
     wait(2s)
     expect sitting.screen() == ordinary and stat_of("d/a") == written
+  })
+}
+
+// A game in d/a that's been left for a second on each screen in turn, and what that screen says.
+fn left_on_each_screen() -> (Sitting, Text) {
+  (stage, keys, cue) = each(
+    (0, "", "q quit"),
+    (0, "n", "Give up this game"),
+    (0, " KS", "K S · ·"),
+    (0, " \t", "Repaint a mark"),
+    (0, "", "Make the terminal"),
+    (1, " ", "Today's trains"),
+    (1, "  ", "Which train?"),
+    (2, " ", "Evening report"),
+    (2, "  ", "Payday"),
+  )
+  var saturday = game_on(6, 5)
+  while stage >= 1 and saturday.phase is :marking(_) {
+    saturday.paint(Char(u8('A' + saturday.roster.tins.size)))
+    saturday.finish_mark()
+  }
+
+  if stage >= 2 { saturday.start_rush() }
+  while saturday.phase is :sorting(_) { saturday.tick() }
+  write_file("d/a", save_format.encode(saturday))
+
+  var sitting = Sitting("--save d/a")
+  if cue == "Make the terminal" { sitting.process.resize(79, 24) }
+  expect sitting.press(keys).contains(cue)
+  wait(1s)
+  (sitting, cue)
+}
+
+test "on any screen, a deleted save is back within two seconds, as it was" with scenarios {
+  scenarios.run(main.main, autostart: false, () => {
+    (sitting, cue) = left_on_each_screen()
+    deleted = contents_of("d/a")
+    remove_file("d/a")
+    wait(2s)
+    expect not sitting.process.terminal_output().contains("Not saved")
+    sitting.kill()
+    if cue != "Which train?" { expect contents_of("d/a") == deleted }
+    expect opening("d/a").contains("Saturday, week 1")
+  })
+}
+
+test "on any screen, a save that can't be put back is told of within two seconds" with scenarios {
+  scenarios.run(main.main, autostart: false, () => {
+    var (sitting, cue) = left_on_each_screen()
+    mishap = each(Mishap.all)
+    mishap.befall("d/a")
+    if mishap is :full | :no_sync { remove_file("d/a") }
+    wait(2s)
+    for _ in 0..10 { expect sitting.press("").contains("Not saved") }
+    expect sitting.screen().contains(cue)
   })
 }
