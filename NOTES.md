@@ -86,6 +86,8 @@
   the save's place, even a folder or a pipe, it says that moving that away lets this game be saved.
 - If something else is put in the saved game's place during play, it's left alone, and saving fails
   until it's gone. Only an exact copy of the latest save counts as the game's own.
-- A saved game that's deleted during play is written again.
+- On any screen, with no key pressed, a deleted save is back within two seconds. If it can't be
+  written, or something else is there, "Not saved" shows in that time. An idle game doesn't rewrite
+  a save that's as it left it.
 - A link to a saved game is in use whenever that game is. A copy or a hard link is another game.
 - A saved game is refused if FILE.lock can't be opened or made beside it, or by rule 14 is a link.

@@ -44,6 +44,9 @@ it is. If saving fails during play, every screen says "Not saved" until it works
 pause says why. Quitting then loses what isn't saved. An empty FILE.lock stays beside the save, and
 is how a second game knows that it's in use.
 
+The game watches its save even while you do nothing. Within two seconds a deleted one is back, or
+"Not saved" shows.
+
 Whatever you put in the save's place during play is left alone, even an earlier save of the same
 game, and saving fails until it's gone. Only an exact copy of the latest save counts as the game's
 own. Two limits remain:
@@ -145,6 +148,7 @@ These are about calls that finish. It isn't proved that the game never panics.
 - When the game is saved: on leaving, before the screen after a mark, a repaint or a rush, and as a
   rush goes on. That the file holds a whole game after a kill, a power cut or a failed write, and
   that a slow disk doesn't hold up a rush.
+- That an idle game puts back a deleted save or warns you, on every screen, and rewrites no other.
 - That a game that was saved before there were repaints opens, and that the limits let a save be at
   any depth or behind a link.
 - That a game with stops shows the same screens as one without, for a week and a day.

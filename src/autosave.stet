@@ -5,10 +5,12 @@ import ./game { Game }
 import ./save_file { SaveFile, Trouble }
 import ./save_format
 
-// A kill may lose two seconds of a rush, which leaves the disk plenty of time.
+// A kill may lose two seconds of a rush, and a deleted save has to be back in as long. This leaves
+// the disk plenty of time.
 const period = 500ms
 
-// Woken when a milestone is waiting to be saved, and when a save has ended.
+// Woken when a milestone is waiting to be saved, and when a save has ended with news for the
+// screen.
 const needed = tasks.Notify.new()
 pub const ended = tasks.Notify.new()
 
@@ -39,7 +41,6 @@ pub shared port Drafts = Outbox { offer, is_holding_up, trouble, next, finish }
 
 pub type Outbox {
   latest: Draft,
-  is_changed: Bool = false,
   // Of the last save that ended.
   tried: Milestone,
   failure: Trouble? = none,
@@ -49,9 +50,7 @@ pub type Outbox {
 pub fn Outbox.new(game: Game) -> Outbox { Outbox { latest: draft(game), tried: milestone(game) } }
 
 fn Outbox.offer(edit self, take offered: Draft) {
-  if offered == @latest { return }
   @latest = offered
-  @is_changed = true
   if @is_holding_up() { needed.wake_all() }
 }
 
@@ -59,11 +58,10 @@ fn Outbox.is_holding_up(self) -> Bool { @latest.milestone != @tried }
 
 fn Outbox.trouble(self) -> Trouble? { @failure }
 
-fn Outbox.next(edit self) -> Draft? {
-  if replace(edit @is_changed, false) or @failure is not none { @latest } else { none }
-}
+fn Outbox.next(self) -> Draft { @latest }
 
 fn Outbox.finish(edit self, tried: Milestone, failure: Trouble?) {
+  if (tried, failure) == (@tried, @failure) { return }
   (@tried, @failure) = (tried, failure)
   ended.wake_all()
 }
@@ -75,15 +73,15 @@ pub fn keep(game: Game) -> Trouble? {
   Drafts.trouble()
 }
 
-// Saves what's passed to `keep`, until it's canceled.
+// Sees that the file holds what's passed to `keep`, until it's canceled.
 pub fn run(edit file: SaveFile) {
   loop {
     _ = needed.wait_until(period, () => Drafts.is_holding_up())
     if tasks.is_canceled() { return }
 
-    next = Drafts.next() else continue
+    next = Drafts.next()
     var failure: Trouble? = none
-    file.write(next.contents) catch e { failure = e }
+    file.refresh(next.contents) catch e { failure = e }
     Drafts.finish(next.milestone, failure)
   }
 }

@@ -36,6 +36,8 @@ pub type SaveFile {
   latest: List<u8>?,
   // A save that fails may still have replaced the file, so it's kept here until a look has told.
   in_doubt: List<u8>? = none,
+  // What a failed save left may not survive a power cut, however it looks.
+  needs_writing: Bool = false,
 }
   claim every method { @path.bytes == (old @path).bytes }
 
@@ -69,6 +71,12 @@ pub fn open(path: Path, fresh: Game, same_seed: Bool) -> (SaveFile, Game) fails 
   }
 }
 
+// Writes these contents, unless they're the latest save and it's still there.
+pub fn SaveFile.refresh(edit self, contents: [u8]) fails Trouble {
+  is_written = not @needs_writing and @latest is some(saved) and saved == contents
+  if not is_written or @find_own() is none { @write(contents) }
+}
+
 // Replaces the whole file with these contents, or else leaves a whole game there.
 pub fn SaveFile.write(edit self, contents: [u8]) fails Trouble {
   // All that's ever replaced is this game's latest save.
@@ -97,6 +105,7 @@ pub fn SaveFile.write(edit self, contents: [u8]) fails Trouble {
     @keep_lock()
 
     @in_doubt = copy contents
+    @needs_writing = true
     aside(() => Snapshot { bytes: found }.replace_if_unchanged(path, contents)) catch e {
       _ = @find_own()
       fail e
@@ -106,19 +115,25 @@ pub fn SaveFile.write(edit self, contents: [u8]) fails Trouble {
 
     // If the name was a link to nothing, it has only now got a file to lead to.
     if found is none { @keep_lock() }
+    @needs_writing = false
   } catch e {
     fail match e {
       Trouble(trouble) => trouble
-      Flaw(_) => Trouble.replaced
       io.Error(error) => Trouble.disk(error.reason)
     }
   }
 }
 
 // Returns the latest save, or none if it's missing, and fails if something else is in its place.
-fn SaveFile.find_own(edit self) -> List<u8>? {
+fn SaveFile.find_own(edit self) -> List<u8>? fails Trouble {
   path = @path
-  found = aside(() => look(path))
+  found = aside(() => look(path)) catch e {
+    fail match e {
+      Flaw(_) => Trouble.replaced
+      io.Error(error) => Trouble.disk(error.reason)
+    }
+  }
+
   tried = @in_doubt.take()
   if found is none { return none }
   if found == tried { @latest = tried }
@@ -147,7 +162,7 @@ fn look(path: Path) -> List<u8>? {
     fail io.error(path, if stat.kind is :folder { :is_folder } else { :not_file })
   }
 
-  file = io.open(path)
+  file = io.open(path) catch io.Error { reason: :missing, .. } { return none }
   save_format.check_heading(file.read_exact(0, min(stat.size, save_format.heading.size)) else [])
   file.read_all()
 }

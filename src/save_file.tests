@@ -121,6 +121,17 @@ test "wherever a save fails, a whole game stays, and the next save works" {
   expect io.read("a") == saved(3)
 }
 
+test "wherever a save fails, trying it again makes it last through a power cut" {
+  var file = open_any("a")
+  Fs.failing_changes = [each(0..8)]
+  file.refresh(saved(2)) catch _ {}
+  Fs.failing_changes = []
+  file.refresh(saved(2))
+  _ = take file
+  Disk.restart(each(0..10))
+  expect io.read("a") == saved(2)
+}
+
 test "wherever the power fails in a save, a whole game stays" {
   var file = open_any("a")
   Disk.power_loss_after = each(0..8)
