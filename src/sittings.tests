@@ -564,3 +564,30 @@ test "on any screen, a save that can't be put back is told of within two seconds
     expect sitting.screen().contains(cue)
   })
 }
+
+fn in_a_rush() -> Sitting {
+  write_file("d/other", "")
+  var sitting = Sitting("--seed 5 --save d/a")
+  expect sitting.press(" A\rB\rC\rD\r ").contains("Lunch bell in 1:22")
+  sitting
+}
+
+test "a disk that stops answering in a rush is told of, until saving catches up" with scenarios {
+  scenarios.run(main.main, autostart: false, () => {
+    var sitting = in_a_rush()
+    set_disk_fault(:stalled("d"))
+    wait(2s)
+    screen = sitting.press("1")
+    expect screen.contains("Not saved") and screen.contains("Trains 1")
+    wait(each(0s, 5s))
+    paused_at = sitting.seconds_left()
+    pause = sitting.press("\x1b")
+    expect pause.contains("the disk isn't answering") and not pause.contains(advice)
+
+    set_disk_fault(:ok)
+    expect not sitting.press("").contains("Not saved")
+    sitting.kill()
+    sitting = Sitting("--save d/a")
+    expect sitting.press(" ").contains("Terminus 3") and sitting.seconds_left() == paused_at
+  })
+}
