@@ -27,6 +27,10 @@
 14. The game writes only its save, and what that needs beside it.
 15. The game never overwrites what I've put in its save's place, even an earlier save of the same
     game. README.md has the limits.
+16. Outside practice, if a screen has been up for two seconds without "Not saved", a kill loses at
+    most what's half-typed and the last two seconds of a rush, unless I've only just touched the file.
+17. When saving works, it changes no screen of play, saves from earlier versions still open, and keys
+    and the clock don't lag, even with 400 tins.
 
 ## Other rules
 - A mark is made of ASCII capitals, digits and symbols, with no spaces. Small letters become capitals.
@@ -71,10 +75,12 @@
 - Every pause shows the weekday, the week and the number of marked tins, and all of it fits 80 by 24.
 - Only a small y gives up a game, and any other key declines, even Tab. The new one opens paused. A
   practice game can be given up too.
-- A finished mark, a repaint that changes a mark, and each step from one part of the day to the next,
-  is saved before the next screen shows. A kill loses at most what's half-typed and the last two
-  seconds of a rush. Saving doesn't hold up a rush's keys or its clock, even with 400 tins.
-- A game that was saved before there were repaints still opens.
+- A finished mark, a repaint that changes a mark, a new game, and each step from one part of the day
+  to the next, is saved before the next screen shows. That screen waits for the disk, however long
+  it takes, and so does leaving.
+- By the time what's saved of a rush is two seconds out of date, "Not saved" shows, in a pause too,
+  until saving catches up. The rush goes on, and the pause says that the disk isn't answering. It's
+  the same on any screen if the disk takes that long to say whether the save is still there.
 - A file is refused if it's empty, cut short, damaged or no saved game, can't be read or created, is
   in use by another game, or was begun with another seed than `--seed` gives. That's one line on
   standard error, with the file and the reason, and exit code 1, before the game takes the screen.

@@ -36,8 +36,13 @@ Space moves on. Esc pauses and shows the instructions, and `q` then quits. In a 
 ## Stopping and coming back
 The game saves itself. Leave by `q`, Ctrl-C, SIGTERM or closing the terminal, and it opens paused
 just where you stopped. If it's killed outright, you lose at most what's half-typed and the last two
-seconds of a rush. A finished mark, repaint or rush is on the disk before the next screen shows, so
-on a very slow disk that screen waits.
+seconds of a rush, unless the screen says "Not saved" or you've only just touched the file.
+
+If the disk stops answering, "Not saved" shows within two seconds, until saving catches up, and a
+rush goes on. But a finished mark, repaint or part of the day, or a new game, is on the disk before
+the next screen shows. That screen waits for as long as the disk takes, and so does leaving by `q`
+or Ctrl-C. The screen and the clock also stand still if the disk hangs in the very rename that ends
+a save, which the runtime doesn't do in the background.
 
 A file that's damaged, in use by another game or begun with another `--seed` is refused, and left as
 it is. If saving fails during play, every screen says "Not saved" until it works again, and the
@@ -147,7 +152,7 @@ These are about calls that finish. It isn't proved that the game never panics.
 ## What's only tested
 - When the game is saved: on leaving, before the screen after a mark, a repaint or a rush, and as a
   rush goes on. That the file holds a whole game after a kill, a power cut or a failed write, and
-  that a slow disk doesn't hold up a rush.
+  that a disk that stops answering brings a warning in time, and doesn't hold up a rush.
 - That an idle game puts back a deleted save or warns you, on every screen, and rewrites no other.
 - That a game that was saved before there were repaints opens, and that the limits let a save be at
   any depth or behind a link.

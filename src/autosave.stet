@@ -9,10 +9,14 @@ import ./save_format
 // the disk plenty of time.
 const period = 500ms
 
-// Woken when a milestone is waiting to be saved, and when a save has ended with news for the
-// screen.
+// How often the wait for the disk is measured, and how long it may be without a warning. That's a
+// beat short of two seconds, so that the warning is up by then.
+const beat = 100ms
+const patience = 1900ms
+
+// Woken when a save is due, and when there's news of saving for the screen.
 const needed = tasks.Notify.new()
-pub const ended = tasks.Notify.new()
+pub const news = tasks.Notify.new()
 
 // This changes with each mark that's finished or repainted and each part of the day, but not with
 // what's half-typed or as a rush goes on.
@@ -37,13 +41,16 @@ fn draft(game: Game) -> Draft {
   Draft { contents: save_format.encode(game), milestone: milestone(game) }
 }
 
-pub shared port Drafts = Outbox { offer, is_holding_up, trouble, next, finish }
+pub shared port Drafts = Outbox { offer, is_holding_up, is_due, trouble, age, next, finish }
 
 pub type Outbox {
   latest: Draft,
   // Of the last save that ended.
   tried: Milestone,
   failure: Trouble? = none,
+  // How far out of date that save may be, and the one that's under way.
+  lag: Duration = 0s,
+  next_lag: Duration = 0s,
 }
 
 // For a game that's already saved.
@@ -51,37 +58,70 @@ pub fn Outbox.new(game: Game) -> Outbox { Outbox { latest: draft(game), tried: m
 
 fn Outbox.offer(edit self, take offered: Draft) {
   @latest = offered
-  if @is_holding_up() { needed.wake_all() }
+  if @is_due() { needed.wake_all() }
 }
 
 fn Outbox.is_holding_up(self) -> Bool { @latest.milestone != @tried }
 
-fn Outbox.trouble(self) -> Trouble? { @failure }
+fn Outbox.is_due(self) -> Bool { @is_holding_up() or @lag >= period }
 
-fn Outbox.next(self) -> Draft { @latest }
+fn Outbox.is_late(self) -> Bool { @lag >= patience }
 
-fn Outbox.finish(edit self, tried: Milestone, failure: Trouble?) {
-  if (tried, failure) == (@tried, @failure) { return }
-  (@tried, @failure) = (tried, failure)
-  ended.wake_all()
+fn Outbox.trouble(self) -> Trouble? {
+  if @is_late() { :no_answer } else { @failure }
+}
+
+fn Outbox.age(edit self, time: Duration) {
+  was_late = @is_late()
+  @lag += time
+  @next_lag += time
+  if @is_due() { needed.wake_all() }
+  if @is_late() and not was_late {
+    @next_lag = @lag  // A save from before the warning isn't enough to catch up.
+    news.wake_all()
+  }
+}
+
+fn Outbox.next(edit self) -> Draft {
+  @next_lag = 0s
+  @latest
+}
+
+fn Outbox.finish(edit self, tried: Draft, failure: Trouble?) {
+  known = (@tried, @trouble())
+  (@tried, @failure) = (tried.milestone, failure)
+  @lag = if tried == @latest { 0s } else { @next_lag }
+  if (@tried, @trouble()) != known { news.wake_all() }
 }
 
 // Call this before drawing the game. Returns why it isn't saved, if it isn't.
 pub fn keep(game: Game) -> Trouble? {
   Drafts.offer(draft(game))
-  _ = ended.wait_until(() => not Drafts.is_holding_up())
+  _ = news.wait_until(() => not Drafts.is_holding_up())
   Drafts.trouble()
 }
 
 // Sees that the file holds what's passed to `keep`, until it's canceled.
-pub fn run(edit file: SaveFile) {
+pub fn run(edit file: SaveFile) { _ = tasks.race(() => save_when_due(edit file), keep_time) }
+
+fn save_when_due(edit file: SaveFile) {
   loop {
-    _ = needed.wait_until(period, () => Drafts.is_holding_up())
+    _ = needed.wait_until(() => Drafts.is_due())
     if tasks.is_canceled() { return }
 
     next = Drafts.next()
     var failure: Trouble? = none
     file.refresh(next.contents) catch e { failure = e }
-    Drafts.finish(next.milestone, failure)
+    Drafts.finish(next, failure)
+  }
+}
+
+fn keep_time() {
+  var last = Clock.monotonic()
+  while tasks.sleep(beat) is :woke {
+    // After a longer gap, as for Ctrl-Z, the rush has stood still too, and the disk isn't to blame.
+    now = Clock.monotonic()
+    Drafts.age(min(now - last, 2 * beat))
+    last = now
   }
 }

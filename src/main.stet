@@ -81,7 +81,7 @@ fn practise(seed: u64) -> u8 {
 
 // Returns the game as it was left.
 fn run_saved_view(take app: App, name: Str, screen: terminal.Screen) -> (ui.Ending, Game) {
-  options = ui.Options { ..ui_options, redraw_on: autosave.ended }
+  options = ui.Options { ..ui_options, redraw_on: autosave.news }
   ending = with ScreenIo = screen.io() {
     ui.run(edit app, options, (edit draft, edit provider) => with ui.View = edit provider {
       draft.set_trouble(name, autosave.keep(draft.game))

@@ -13,6 +13,7 @@ pub type Trouble =
   | other_seed
   | replaced
   | linked_lock
+  | no_answer
   | disk(system.FsError)
 
 pub fn Trouble.message(self) -> LogLine {
@@ -22,6 +23,7 @@ pub fn Trouble.message(self) -> LogLine {
     :other_seed => "it holds a game that was begun with another seed"
     :replaced => "something else has been put there"
     :linked_lock => "its .lock file is a link"
+    :no_answer => "the disk isn't answering"
     :disk(reason) => "{reason}"
   }
 }
@@ -196,6 +198,6 @@ fn take_lock(path: Path) -> io.File {
 // The lock's file may have been deleted, or moved with its folder.
 fn SaveFile.keep_lock(edit self) {
   path = @path
-  is_held = aside(() => io.stat(lock_path(path))) is some(stat) and stat.is_same_file(@lock.stat())
-  if not is_held { @lock = take_lock(path) }
+  is_held = aside(() => io.stat(lock_path(path)) is some(stat) and stat.is_same_file(@lock.stat()))
+  if not is_held { @lock = aside(() => take_lock(path)) }
 }
