@@ -3,8 +3,8 @@ import io
 import sim
 import extra/tui
 import server/scenarios {
-  HostProcess, main_host, power_loss, read_file_bytes, remove_file, set_disk_fault, start_command,
-  wait, write_file,
+  HostProcess, main_host, power_loss, read_file_bytes, remove_file, run_command, set_disk_fault,
+  start_command, wait, write_file,
 }
 import ./game { game_on }
 import ./main
@@ -672,5 +672,13 @@ test "wherever in a save the disk stops answering, the rush goes on and I'm told
     wait(2500ms)
     expect sitting.screen().contains("Not saved") and sitting.seconds_left() == 79
     set_disk_fault(:ok)
+  })
+}
+
+test "a start with no terminal doesn't stand in the way of a seed that I choose" with scenarios {
+  scenarios.run(main.main, autostart: false, () => {
+    expect run_command("--save n").exit_code == 1
+    var sitting = Sitting("--seed 5 --save n")
+    expect sitting.process.exit_code() is none and sitting.press(" ").contains("Kiran Patil")
   })
 }
