@@ -682,3 +682,22 @@ test "a start with no terminal doesn't stand in the way of a seed that I choose"
     expect sitting.process.exit_code() is none and sitting.press(" ").contains("Kiran Patil")
   })
 }
+
+test "with no terminal for its keys or its screen, a start changes no file" with scenarios {
+  scenarios.run(main.main, autostart: false, settings: ["HOME=/tmp"], () => {
+    write_file("good", samples.save_from_before_repaints())
+    write_file("bad", "hello")
+    before = main_host().edit_disk(disk => disk.files)
+    arguments = each("", "--seed 5", "--save n", "--seed 5 --save n", "--save good", "--save bad")
+    process = match each(0..3) {
+      0 => start_command(arguments)
+      1 => start_command(arguments, piped_input: "q".bytes, has_terminal: true)
+      else => start_command(arguments, has_piped_output: true, has_terminal: true)
+    }
+
+    expect process.wait_for_exit(5s) == 1
+    [line] = process.stderr().lines() else panic("there isn't just one line")
+    expect line.contains(if arguments == "--save bad" { "use bad:" } else { "use the terminal:" })
+    expect main_host().edit_disk(disk => disk.files) == before
+  })
+}
