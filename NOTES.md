@@ -85,6 +85,8 @@
   in use by another game, or was begun with another seed than `--seed` gives. That's one line on
   standard error, with the file and the reason, and exit code 1, before the game takes the screen.
   The file is left untouched. With no home folder and neither option, the line suggests `--save`.
+- A start with no terminal for its keys or its screen makes and changes no file. It exits with 1, and
+  says in one line that it can't use the terminal, unless just reading the file shows it's refused.
 - While the latest save has failed, every screen says "Not saved", and the game keeps trying. It
   saves once more on leaving. If that fails it says so on standard error, and q exits with 1.
 - While saving fails, the pause names the file, gives the reason and warns that quitting loses what

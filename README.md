@@ -63,7 +63,7 @@ own. Two limits remain:
 ## What it may write
 The game writes its save, a hidden file beside it that's renamed to become the save, and FILE.lock.
 If the save is a link, those are beside the file that it leads to. A link that leads to nothing yet
-gets a lock of its own too.
+gets a lock of its own too. A start with no terminal writes nothing.
 
 The limits in package.stet are enforced as it runs, but can't be made quite that narrow, since they
 have no way to name a file beside `--save`. They allow the `--save` file, ~/.lunchtin, anything
@@ -158,7 +158,7 @@ These are about calls that finish. It isn't proved that the game never panics.
   any depth or behind a link.
 - That a game with stops shows the same screens as one without, for a week and a day.
 - Which files are refused and with what words, the lock, "Not saved", what the pause says of it, and
-  the exit codes.
+  the exit codes. That a start with no terminal changes no file.
 - All that's drawn, including the number beside each line of the full boards, the lid on the desk
   and the map.
 - That an address is seen once. Two games that differ only in who their marked tins are for get the

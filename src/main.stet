@@ -57,7 +57,7 @@ const ui_options = ui.Options { uses_mouse: false }
 // Takes over the terminal, runs `play`, and then puts the terminal back. Returns the exit code.
 fn run_on_screen(play: fn(terminal.Screen) -> ui.Ending) -> u8 {
   (ending, received) = terminal.full_screen(time_to_stop, play) catch e {
-    return io.report(1, "lunchtin: can't use the terminal: {e}")
+    return refuse_terminal("{e}")
   }
 
   // If a signal stopped the program, it exits by that signal once main has returned.
@@ -94,7 +94,15 @@ fn run_saved_view(take app: App, name: Str, screen: terminal.Screen) -> (ui.Endi
 
 // Only fails if the file is refused, before the game takes the screen.
 fn play_saved(path: Path, seed: u64?) -> u8 {
-  (opened, game) = save_file.open(path, new_game(seed), same_seed: seed is not none)
+  (fresh, same_seed) = (new_game(seed), seed is not none)
+
+  // Taking the screen would show this too, but only after the save and its lock had been made.
+  if not (Terminal.is_terminal(:input) and Terminal.is_terminal(:output)) {
+    save_file.check(path, fresh, same_seed)
+    return refuse_terminal("{terminal.NoTerminal {}}")
+  }
+
+  (opened, game) = save_file.open(path, fresh, same_seed)
   var file = opened, unsaved: Trouble? = none
   exit_code = run_on_screen(screen => {
     (_, (ending, left)) = with Drafts = Outbox.new(game) {
@@ -125,6 +133,10 @@ fn play_at_home() -> u8 {
 
 fn refuse(path: Path, reason: LogLine) -> u8 {
   io.report(1, "lunchtin: can't use {path}: {reason}")
+}
+
+fn refuse_terminal(reason: LogLine) -> u8 {
+  io.report(1, "lunchtin: can't use the terminal: {reason}")
 }
 
 fn main() -> u8 {

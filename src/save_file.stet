@@ -56,7 +56,7 @@ pub fn open(path: Path, fresh: Game, same_seed: Bool) -> (SaveFile, Game) fails 
 
   {
     // A first look means that no lock is left beside a file that's refused.
-    _ = game_in(look(path), fresh, same_seed)
+    check(path, fresh, same_seed)
 
     lock = take_lock(path)
     found = look(path)
@@ -65,6 +65,17 @@ pub fn open(path: Path, fresh: Game, same_seed: Bool) -> (SaveFile, Game) fails 
     if found is none { file.write(save_format.encode(game)) }
     (file, game)
   } catch e {
+    fail match e {
+      Trouble(trouble) => trouble
+      Flaw(flaw) => Trouble.flawed(flaw)
+      io.Error(error) => Trouble.disk(error.reason)
+    }
+  }
+}
+
+// Fails if `open` would refuse the file for what's in it. It only reads.
+pub fn check(path: Path, fresh: Game, same_seed: Bool) fails Trouble {
+  _ = game_in(look(path), fresh, same_seed) catch e {
     fail match e {
       Trouble(trouble) => trouble
       Flaw(flaw) => Trouble.flawed(flaw)
