@@ -1,10 +1,7 @@
 # Notes
 
 ## Open questions
-- Are the narrower limits worth one change to saving? A save is now refused if it's reached by a link
-  that leads out of a place that package.stet lists: a link that's named `*.lock`, is in a folder
-  that is, or is 25 or more names deep. Only a limit that allows every file avoids that. I took it
-  that they are.
+None.
 
 ## Rules that must always hold
 1. Two tins with different destinations never carry the same mark.
@@ -40,8 +37,9 @@
   up. Either way I'm back where I was, with whatever I'd typed on the customer's lid.
 - A repaint refuses a blank, an old mark that's on no lid, and by rule 1 a new mark that's on a tin
   that goes somewhere else. What was refused stays, to be corrected.
-- Every lid with the old mark gets the new one. "KP9 is now KP2." shows until I type, rub out, press
-  Enter or Tab, or start the rush. The same mark for both changes nothing, and is told the same way.
+- Every lid with the old mark gets the new one. With a customer at the door, "KP9 is now KP2." shows
+  until I type, rub out, or press Enter or Tab. While the rush waits for Space, only that or Tab
+  clears it. The same mark for both changes nothing, and is told the same way.
 - A repaint that's under way is kept through a pause or a stop. A kill may lose it, as half-typed.
 - Four customers join each day, and none leaves. Each morning every tin starts at the terminus.
 - The first day has two stations, two buildings and three floors. Each day adds a station, a building
@@ -99,3 +97,6 @@
   a save that's as it left it.
 - A link to a saved game is in use whenever that game is. A copy or a hard link is another game.
 - A saved game is refused if FILE.lock can't be opened or made beside it, or by rule 14 is a link.
+- A save is refused if it's reached by a link that's named `*.lock`, is in a folder that is, or is 25
+  or more names deep, and that leads out of that kind of place. This refusal alone takes two lines.
+  The first is the runtime's, and speaks of editing package.stet.

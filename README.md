@@ -70,7 +70,8 @@ have no way to name a file beside `--save`. They allow the `--save` file, ~/.lun
 that's named `*.lock` or is in a folder that is, and anything that's 25 or more names deep, so that
 a save still works there. The rest is left to the claims and tests below, which fail if the game
 writes anywhere else. A save is refused if it's reached by a link that's in one of the last two kinds
-of place, and leads out of it.
+of place, and leads out of it. The runtime then adds a line about editing package.stet, but you only
+need to name the file itself.
 
 ## How your code is scored
 One rule is exact. Suppose that the tins go to at least two floors, and that cutting the same number
