@@ -1,7 +1,7 @@
 #!/usr/bin/env python3
 """Leaves the built program, PROGRAM, in ways that need a real terminal and a real disk, and
 checks which files it wrote."""
-import fcntl, os, pty, resource, select, signal, struct, termios, time
+import fcntl, os, pty, resource, select, signal, struct, subprocess, termios, time
 
 
 class Sitting:
@@ -61,6 +61,19 @@ os.write(sitting.terminal, b"q")
 assert sitting.exit_code() == 0
 come_back("d/a", "3 tins", "Y Z · ·")
 
+# With no key pressed, a backup is put back and moved away again.
+sitting = begin("restored")
+os.link("restored", "backup")
+sitting.press("\r\x1b", "with 2 tins")
+os.rename("backup", "restored")
+sitting.press("", "Moving that away")
+os.rename("restored", "backup")
+sitting.press("", "home-cooked")
+os.kill(sitting.pid, signal.SIGKILL)
+assert sitting.exit_code() == -signal.SIGKILL
+come_back("restored", "2 tins", "Cyrus Shaikh")
+come_back("backup", "1 tin", "Imran Joshi")
+
 # Every write is cut short.
 if hasattr(resource, "prlimit"):
     sitting = begin("limited")
@@ -89,6 +102,13 @@ def check_writes(file, written):
     changed = {path for path, _ in before.items() ^ files(".").items()}
     assert changed == {"./" + path for path in written}, f"{file} changed {changed}"
 
+
+# A start with no terminal writes nothing.
+before = files(".")
+for arguments in [["--save", "n"], []]:
+    command = [os.environ["PROGRAM"], *arguments]
+    run = subprocess.run(command, input=b"", capture_output=True, env={"HOME": "."}, timeout=20)
+    assert run.returncode == 1 and b"can't use the terminal" in run.stderr and files(".") == before
 
 # The limits in package.stet let a save be at any depth, or behind a link.
 for depth in range(30):
