@@ -54,7 +54,7 @@ pub fn open(path: Path, fresh: Game, same_seed: Bool) -> (SaveFile, Game) fails 
   claim before take_lock(locked) { locked.bytes == path.bytes }
   claim if succeeds { result.0.path.bytes == path.bytes }
 
-  {
+  or_refuse(() => {
     // A first look means that no lock is left beside a file that's refused.
     check(path, fresh, same_seed)
 
@@ -64,18 +64,16 @@ pub fn open(path: Path, fresh: Game, same_seed: Bool) -> (SaveFile, Game) fails 
     var file = SaveFile { path, lock, latest: found }
     if found is none { file.write(save_format.encode(game)) }
     (file, game)
-  } catch e {
-    fail match e {
-      Trouble(trouble) => trouble
-      Flaw(flaw) => Trouble.flawed(flaw)
-      io.Error(error) => Trouble.disk(error.reason)
-    }
-  }
+  })
 }
 
 // Fails if `open` would refuse the file for what's in it. It only reads.
 pub fn check(path: Path, fresh: Game, same_seed: Bool) fails Trouble {
-  _ = game_in(look(path), fresh, same_seed) catch e {
+  _ = or_refuse(() => game_in(look(path), fresh, same_seed))
+}
+
+fn or_refuse<R: Owned>(f: fn() -> R fails Trouble | Flaw | io.Error) -> R fails Trouble {
+  f() catch e {
     fail match e {
       Trouble(trouble) => trouble
       Flaw(flaw) => Trouble.flawed(flaw)
