@@ -90,8 +90,10 @@ None.
 - While saving fails, the pause names the file, gives the reason and warns that quitting loses what
   isn't saved, in place of its opening lines. A long name loses its middle. If something else is in
   the save's place, even a folder or a pipe, it says that moving that away lets this game be saved.
+  A file that can't be read may be the game's own, so it gets the reason alone.
 - If something else is put in the saved game's place during play, it's left alone, and saving fails
-  until it's gone. Only an exact copy of the latest save counts as the game's own.
+  until it's gone. Only an exact copy of the latest save counts as the game's own. A link that's put
+  there is followed, so one that leads to nothing counts as a deleted save.
 - On any screen, with no key pressed, a deleted save is back within two seconds. If it can't be
   written, or something else is there, "Not saved" shows in that time. An idle game doesn't rewrite
   a save that's as it left it.

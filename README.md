@@ -143,10 +143,10 @@ together, such as one number for each pair of a station and a building, may get 
   that saving leaves nothing else behind, is only tested.
 - The save is only ever written whole, by the library's all-or-nothing save. That what's written is
   the game you're playing is only tested.
-- Saving only replaces a file that it finds to be an exact copy of the latest save, or of a failed
-  one that's still in doubt. Once a save has worked, no earlier one counts. That the game first
-  remembers the file that it opened, that it settles the doubt, and that opening a game never
-  replaces the file, is only tested.
+- Saving only replaces a file that it finds to be an exact copy of what the game remembers as its
+  latest save, or as a failed one that's still in doubt. After a save that works, it remembers just
+  that one. That it remembers rightly on opening, after a failed save and while idle, and that
+  opening a game never replaces the file, is only tested.
 
 These are about calls that finish. It isn't proved that the game never panics.
 
