@@ -111,6 +111,24 @@ test "a file that's no good is refused by name, with the reason" with scenarios 
   })
 }
 
+test "a wrong option is refused, --help lists the right ones, and neither makes a file"
+    with scenarios {
+  scenarios.run(main.main, autostart: false, settings: ["HOME=/tmp"], () => {
+    for (arguments, reason) in [
+      ("--seed x", "--seed has to be an integer"),
+      ("--bogus", "unknown option --bogus"),
+    ] {
+      refused = run_command(arguments)
+      expect refused.exit_code == 2 and refused.stderr == "lunchtin: {reason} (see --help)\n"
+    }
+
+    help = run_command("--help")
+    expect help.exit_code == 0
+    expect help.stdout.contains("--seed N") and help.stdout.contains("--save FILE")
+    expect main_host().edit_disk(disk => disk.files.is_empty())
+  })
+}
+
 test "with no home folder and neither option, it suggests --save" with scenarios {
   scenarios.run(
     main.main,

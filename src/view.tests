@@ -1,7 +1,7 @@
 // These tests play the game by its keys, and read its screen.
 import bytes
 import random
-import extra/tui { Run }
+import extra/tui { Frame, Run }
 import ./address { Address, Building, Detail, Floor, Part, Station }
 import ./game { blunder, game_on }
 import ./reader
@@ -18,8 +18,12 @@ fn Player.new(seed: u64 = 1) -> Player {
 // Types the keys, and returns the text on the screen.
 fn Player.press(edit self, keys: Str) -> Text {
   @session.send_keys(keys)
+  @frame().text()
+}
+
+fn Player.frame(edit self) -> Frame {
   edit game = @game
-  @session.render((edit provider) => with ui.View = edit provider { show(edit game) }).text()
+  @session.render((edit provider) => with ui.View = edit provider { show(edit game) })
 }
 
 fn Player.marks(self) -> Text { @game.roster.tins.map(tin => tin.mark).join(" ") }
@@ -145,10 +149,37 @@ test "a mark that's taken can be changed on a terminal whose Backspace sends Ctr
   expect player.marks() == "KL12 KL13"
 }
 
-// What the morning's screen lists beside "Your marks", on its first line.
-fn marks_on(screen: Str) -> Text {
-  after = screen.cut_text("Your marks").1 else panic("no marks are listed")
-  after.cut_text("│").0.words().list().join(" ")
+// What the morning's screen lists beside this name, on its first line.
+fn listed(screen: Str, name: Str) -> Text {
+  after = screen.cut_text(name).1 else panic("{name} isn't listed")
+  after.cut_text("│").0.replace("\u{a0}", " ").words().list().join(" ")
+}
+
+fn marks_on(screen: Str) -> Text { listed(screen, "Your marks") }
+
+test "the card counts down the new customers" {
+  var player = Player.new(5)
+  expect player.press("").contains("New customer, and 3 to come")
+  expect player.press("TP1\r").contains("New customer, and 2 to come")
+  expect player.press("KS1\r").contains("New customer, and 1 to come")
+  expect player.press("TS3\r").contains("Today's last new customer")
+}
+
+test "my round lists its places in order, and from the second day says which are new" {
+  var player = Player.new(5)
+  for keys in ["", "TP1\r", "KS1\r", "TS3\r"] {
+    monday = player.press(keys)
+    expect listed(monday, "Stations") == "Kamalganj, Tarapada"
+    expect listed(monday, "Buildings") == "Pearl Press, Sitar House"
+    expect listed(monday, "Floors") == "1 to 3" and not monday.contains("(new)")
+  }
+
+  _ = player.press("KP2\r")
+  player.idle_days(1)
+  tuesday = player.press("")
+  expect listed(tuesday, "Stations") == "Kamalganj, Mograwadi (new), Tarapada"
+  expect listed(tuesday, "Buildings") == "Laxmi Mills (new), Pearl Press, Sitar House"
+  expect listed(tuesday, "Floors") == "1 to 6"
 }
 
 test "a mark that's repainted before the rush gives the day that it would have from the start" {
@@ -205,6 +236,24 @@ test "Tab gives up a repaint at either question, wherever it was started" {
   before = player.press(each("", "K", "A\rKS", "A\rB\rC\rD\r"))
   expect player.press(each("\t", "\tX\r", "\tA\rZ")).contains("Repaint a mark")
   expect player.press("\t") == before
+}
+
+test "a repaint before any tin is marked has no mark to take" {
+  var player = Player.new(5)
+  expect player.press("\t").contains("No tin has a mark yet.")
+  expect player.press("A\r").contains("No lid has that mark.")
+  screen = player.press("\t")
+  expect screen.contains("Kiran Patil") and screen.contains("· · · ·")
+}
+
+test "while the rush waits, the news of a repaint stays through other keys, until Tab" {
+  var player = Player.new(5)
+  for keys in ["A\rB\rC\rD\r\tA\rZ\r", "x", "\x7f", "\r"] {
+    expect player.press(keys).contains("A is now Z.")
+  }
+
+  screen = player.press("\t\t")
+  expect not screen.contains("is now") and screen.contains("space start the rush")
 }
 
 test "Space doesn't start the rush in the middle of a repaint" {
@@ -337,6 +386,23 @@ test "the clock runs down to the bell" {
   expect player.wait(1s).contains("Still out at the bell: #0  #1  #2  #3")
 }
 
+test "the clock and its bar turn red for the last twenty seconds" {
+  var player = Player.new(5)
+  _ = player.press("A\rB\rC\rD\r ")
+  for (time, clock, is_red) in [
+    (61900ms, "0:21", false),
+    (100ms, "0:20", true),
+    (15s, "0:05", true),
+  ] {
+    _ = player.wait(time)
+    line = player.frame().runs()[1]
+    for text in ["Lunch bell in {clock}", "█"] {
+      expect line.first_where(run => run.text.contains(text)) is some(found)
+        and (found.style.color == :red) == is_red
+    }
+  }
+}
+
 test "each day's rush lasts as long as the rules and the screen say" {
   // 30 seconds, plus 13 a tin on the first day and one less each day, down to 7.
   allowed = [
@@ -370,6 +436,18 @@ test "the map shows a tin on the line of the train that it was put on" {
   player.send_to(station)
   expect player.wait(1500ms).contains("══════════{mark}▸════════ {station.title()}")
   expect player.wait(1500ms).contains("═ {station.title().pad_end(11)} ▪ ")
+}
+
+test "the map shows the tins at a station and on the way back, and the desk says where b leads" {
+  var player = Player.new(5)
+  _ = player.press("TP1\rKS1\rTS3\rKP2\r 111")
+  expect player.wait(3s).contains("═ Kamalganj   ▪▪▪┄")
+  _ = player.press("1")
+  screen = player.wait(3s)
+  expect screen.contains("═ Kamalganj   ×4 ") and screen.contains("b back to the terminus")
+  expect player.press("b").lines().any(line => line.contains("◂KS1") and line.contains("Kamalganj"))
+  _ = player.press("111")
+  expect player.wait(2s).contains("b back to the station")
 }
 
 test "the map counts a tin under each heading in turn, on its way out and back" {

@@ -1,7 +1,7 @@
 #!/usr/bin/env python3
 """Leaves the built program, PROGRAM, in ways that need a real terminal and a real disk, and
 checks which files it wrote."""
-import fcntl, os, pty, resource, select, signal, struct, subprocess, termios, time
+import fcntl, os, pty, resource, select, signal, stat, struct, subprocess, termios, time
 
 
 class Sitting:
@@ -11,12 +11,12 @@ class Sitting:
             fcntl.ioctl(0, termios.TIOCSWINSZ, struct.pack("4H", 24, 80, 0, 0))
             os.execv(os.environ["PROGRAM"], ["lunchtin", *arguments])
 
-    def press(self, keys, text):
-        """Types the keys, and waits for the program to write the text."""
+    def press(self, keys, *texts):
+        """Types the keys, and waits for the program to write each of the texts."""
         os.write(self.terminal, keys.encode())
         output, deadline = b"", time.monotonic() + 20
-        while text.encode() not in output:
-            assert time.monotonic() < deadline, f"it didn't show {text}, but {output}"
+        while not all(text.encode() in output for text in texts):
+            assert time.monotonic() < deadline, f"it didn't show {texts}, but {output}"
             if select.select([self.terminal], [], [], 1)[0]:
                 output += os.read(self.terminal, 65536)
 
@@ -73,6 +73,22 @@ os.kill(sitting.pid, signal.SIGKILL)
 assert sitting.exit_code() == -signal.SIGKILL
 come_back("restored", "2 tins", "Cyrus Shaikh")
 come_back("backup", "1 tin", "Imran Joshi")
+
+# A named pipe takes the place of a save whose name is just too long for the pause.
+name = "abcdefghijklmnopqrstuvwxyz0123456789AB"
+sitting = Sitting("--seed", "5", "--save", name)
+sitting.press("", "with 0 tins")
+os.mkfifo("pipe")
+os.rename("pipe", name)
+sitting.press(
+    "",
+    "Not saved to abcdefghijklmnopq…uvwxyz0123456789AB:",
+    "a pipe, a socket or a device",
+    "Moving that away lets this game be saved.",
+)
+sitting.press("Q", f"lunchtin: Not saved to {name}: ")
+assert sitting.exit_code() == 1 and stat.S_ISFIFO(os.stat(name).st_mode)
+os.remove(name)  # The checks below read every file, and would wait for a pipe forever.
 
 # Every write is cut short.
 if hasattr(resource, "prlimit"):
