@@ -3,7 +3,7 @@
 import unicode
 import extra/term_ui as ui
 import extra/tui { Run }
-import ./game { Game, keeps_customers }
+import ./game { Game, keeps_customers, new_game }
 import ./keys
 import ./look
 import ./roster { max_mark_size }
@@ -36,8 +36,6 @@ pub fn App.saved(game: Game, seed: u64?) -> App { App { game, keeping: :saved, s
 pub fn App.set_trouble(edit self, file: Str, trouble: Trouble?) {
   @keeping = if trouble is some(reason) { :not_saved(file, reason) } else { :saved }
 }
-
-pub fn new_game(seed: u64?) -> Game { Game.new(seed else u64(Random.below(Int.max_value()))) }
 
 pub fn App.show(edit self) {
   // A pause hides the game, and leaves it as it was unless it's given up.

@@ -166,6 +166,9 @@ pub fn Game.new(seed: u64) -> Game {
   Game { seed, rng, city, roster: Roster.new(), day: 1, phase: :marking(newcomers) }
 }
 
+// The game for the seed that the player asked for, or else for one that's drawn by lot.
+pub fn new_game(seed: u64?) -> Game { Game.new(seed else u64(Random.below(Int.max_value()))) }
+
 pub fn Game.paint(edit self, char: Char) {
   require @phase is :marking(_) or @repaint is not none
   claim has_only_typed(old self, self) and @repaint == old @repaint

@@ -9,7 +9,7 @@ import settings
 import tasks
 import terminal
 import extra/term_ui as ui
-import ./app { App, new_game }
+import ./app { App }
 import ./autosave { Drafts, Outbox }
 import ./game { Game }
 import ./save_file { Trouble }
@@ -29,7 +29,7 @@ claim never uses save_file.take_lock except [save_file.open, save_file.SaveFile.
 claim never uses file_changes.Snapshot.replace_if_unchanged except [save_file.SaveFile.write]
 
 // Those only write at the path that was opened, and that's the one that the player chose.
-claim before save_file.open(path, _, _) {
+claim before save_file.open(path, _) {
   not save_file.open called and any cli.read<Options>(_, _, _, _, _) returned options {
     if options.save is some(file) {
       path.bytes == file.path().bytes
@@ -94,15 +94,13 @@ fn run_saved_view(take app: App, name: Str, screen: terminal.Screen) -> (ui.Endi
 
 // Only fails if the file is refused, before the game takes the screen.
 fn play_saved(path: Path, seed: u64?) -> u8 {
-  (fresh, same_seed) = (new_game(seed), seed is not none)
-
   // Taking the screen would show this too, but only after the save and its lock had been made.
   if not (Terminal.is_terminal(:input) and Terminal.is_terminal(:output)) {
-    save_file.check(path, fresh, same_seed)
+    save_file.check(path, seed)
     return refuse_terminal("{terminal.NoTerminal {}}")
   }
 
-  (opened, game) = save_file.open(path, fresh, same_seed)
+  (opened, game) = save_file.open(path, seed)
   var file = opened, unsaved: Trouble? = none
   exit_code = run_on_screen(screen => {
     (_, (ending, left)) = with Drafts = Outbox.new(game) {

@@ -4,7 +4,7 @@ import file_changes { Snapshot }
 import io
 import system
 import tasks
-import ./game { Game }
+import ./game { Game, new_game }
 import ./save_format { Flaw }
 
 pub type Trouble =
@@ -31,49 +31,9 @@ pub fn Trouble.message(self) -> LogLine {
 // Whether a save failed because something else is in its place.
 pub fn Trouble.is_obstacle(self) -> Bool { self is :replaced | :disk(:is_folder | :not_file) }
 
-pub type SaveFile {
-  path: Path,
-  lock: io.File,
-  // What this game opened, or last left in the file.
-  latest: List<u8>?,
-  // A save that fails may still have replaced the file, so it's kept here until a look has told.
-  in_doubt: List<u8>? = none,
-  // What a failed save left may not survive a power cut, however it looks.
-  needs_writing: Bool = false,
-}
-  claim every method { @path.bytes == (old @path).bytes }
-
-// Returns the game in the file, or if there's no file, saves `fresh` there and returns that. With
-// `same_seed`, the game has to have been begun with fresh's seed.
-pub fn open(path: Path, fresh: Game, same_seed: Bool) -> (SaveFile, Game) fails Trouble {
-  // Opening never replaces a file.
-  claim before SaveFile.write(file, _) { file.latest is none and file.in_doubt is none }
-
-  // It's for this path, and no other.
-  claim before SaveFile.write(file, _) { file.path.bytes == path.bytes }
-  claim before take_lock(locked) { locked.bytes == path.bytes }
-  claim if succeeds { result.0.path.bytes == path.bytes }
-
-  or_refuse(() => {
-    // A first look means that no lock is left beside a file that's refused.
-    check(path, fresh, same_seed)
-
-    lock = take_lock(path)
-    found = look(path)
-    game = game_in(found, fresh, same_seed)
-    var file = SaveFile { path, lock, latest: found }
-    if found is none { file.write(save_format.encode(game)) }
-    (file, game)
-  })
-}
-
-// Fails if `open` would refuse the file for what's in it. It only reads.
-pub fn check(path: Path, fresh: Game, same_seed: Bool) fails Trouble {
-  _ = or_refuse(() => game_in(look(path), fresh, same_seed))
-}
-
-fn or_refuse<R: Owned>(f: fn() -> R fails Trouble | Flaw | io.Error) -> R fails Trouble {
-  f() catch e {
+// Runs `work`, and turns any way that it fails into a Trouble.
+fn as_trouble<R: Owned>(work: fn() -> R fails Trouble | Flaw | io.Error) -> R fails Trouble {
+  work() catch e {
     fail match e {
       Trouble(trouble) => trouble
       Flaw(flaw) => Trouble.flawed(flaw)
@@ -82,10 +42,83 @@ fn or_refuse<R: Owned>(f: fn() -> R fails Trouble | Flaw | io.Error) -> R fails 
   }
 }
 
+// What the game knows of its file. `latest` is what it opened or last left there, and is none only
+// until a new game's first save.
+type Knowledge =
+  // The latest save is safely on the disk.
+  | written(latest: List<u8>)
+  // There's no save yet, or one has failed. What that left may not survive a power cut, however it
+  // looks.
+  | needs_writing(latest: List<u8>?)
+  // A save is under way, or has failed and the file hasn't been read since. It may hold either.
+  | in_doubt(latest: List<u8>?, attempt: List<u8>)
+
+fn Knowledge.latest(self) -> [u8]? {
+  match self {
+    :written(latest) => latest[..]
+    :needs_writing(latest) | :in_doubt(latest, _) => (try latest)[..]
+  }
+}
+
+// What's found in the file ends any doubt about whether an attempt replaced it.
+fn Knowledge.settle(edit self, found: List<u8>?) {
+  if self is :in_doubt(latest, attempt) {
+    self = :needs_writing(if found == attempt { found } else { latest })
+  }
+}
+
+// The claims read what's known through these two, so that they share no slip with the code.
+spec fn latest_save(known: Knowledge) -> List<u8>? {
+  match known {
+    :written(latest) => some(latest)
+    :needs_writing(latest) | :in_doubt(latest, _) => latest
+  }
+}
+
+spec fn doubtful_save(known: Knowledge) -> List<u8>? {
+  if known is :in_doubt(_, attempt) { some(attempt) } else { none }
+}
+
+pub type SaveFile { path: Path, lock: io.File, known: Knowledge }
+  claim every method { @path.bytes == (old @path).bytes }
+
+// Returns the game in the file, or if there's no file, begins one and saves it there. If a seed is
+// asked for, the game has to have been begun with it.
+pub fn open(path: Path, seed: u64?) -> (SaveFile, Game) fails Trouble {
+  // Opening never replaces a file.
+  claim before SaveFile.write(file, _) { file.known is :needs_writing(none) }
+
+  // It's for this path, and no other.
+  claim before SaveFile.write(file, _) { file.path.bytes == path.bytes }
+  claim before take_lock(locked) { locked.bytes == path.bytes }
+  claim if succeeds { result.0.path.bytes == path.bytes }
+
+  // A first look means that no lock is left beside a file that's refused.
+  check(path, seed)
+
+  as_trouble(() => {
+    lock = take_lock(path)
+    if look(path) is some(found) {
+      saved = game_in(found, seed)
+      return (SaveFile { path, lock, known: :written(found) }, saved)
+    }
+
+    game = new_game(seed)
+    var file = SaveFile { path, lock, known: :needs_writing(none) }
+    file.write(save_format.encode(game))
+    (file, game)
+  })
+}
+
+// Fails if `open` would refuse the file for what's in it. It only reads.
+pub fn check(path: Path, seed: u64?) fails Trouble {
+  as_trouble(() => if look(path) is some(found) { _ = game_in(found, seed) })
+}
+
 // Writes these contents, unless they're the latest save and it's still there.
 pub fn SaveFile.refresh(edit self, contents: [u8]) fails Trouble {
-  is_written = not @needs_writing and @latest is some(saved) and saved == contents
-  if not is_written or @find_own() is none { @write(contents) }
+  is_written = @known is :written(latest) and latest == contents
+  if not is_written or as_trouble(() => @reconcile()) is none { @write(contents) }
 }
 
 // Replaces the whole file with these contents, or else leaves a whole game there.
@@ -93,7 +126,9 @@ pub fn SaveFile.write(edit self, contents: [u8]) fails Trouble {
   // All that's ever replaced is this game's latest save.
   claim before Snapshot.replace_if_unchanged(seen, _, written) {
     written == contents
-      and (seen.bytes is none or seen.bytes == old @latest or seen.bytes == old @in_doubt)
+      and (seen.bytes is none
+        or seen.bytes == latest_save(old @known)
+        or seen.bytes == doubtful_save(old @known))
   }
 
   // Nothing is written but this file and its lock.
@@ -101,54 +136,48 @@ pub fn SaveFile.write(edit self, contents: [u8]) fails Trouble {
   claim before take_lock(locked) { locked.bytes == (old @path).bytes }
 
   // Once a save has worked, no earlier one counts as this game's. Nothing else ever starts to.
-  claim if succeeds {
-    @latest is some(saved) and saved == contents and @in_doubt is none
+  claim if succeeds { @known is :written(saved) and saved == contents }
+  claim latest_save(@known) == latest_save(old @known)
+    or (latest_save(@known) is some(saved)
+      and (saved == contents or some(saved) == doubtful_save(old @known)))
+  claim if doubtful_save(@known) is some(attempt) {
+    attempt == contents or some(attempt) == doubtful_save(old @known)
   }
 
-  claim @latest == old @latest
-    or (@latest is some(saved) and (saved == contents or @latest == old @in_doubt))
-  claim if @in_doubt is some(tried) { tried == contents or @in_doubt == old @in_doubt }
   claim if succeeds { Snapshot.replace_if_unchanged returned _ }
 
-  {
+  as_trouble(() => {
     path = @path
-    found = @find_own()
+    found = @reconcile()
     @keep_lock()
 
-    @in_doubt = copy contents
-    @needs_writing = true
+    @known = :in_doubt(@known.latest(), contents)
     aside(() => Snapshot { bytes: found }.replace_if_unchanged(path, contents)) catch e {
-      _ = @find_own()
+      // A save can fail after it has replaced the file. Until a look tells whether this one did, a
+      // copy of either save would pass for the latest, so look at once. If the look fails too, as
+      // it does when something else has been put there, its reason is the one to give.
+      _ = @reconcile()
       fail e
     }
 
-    @latest = @in_doubt.take()
-
-    // If the name was a link to nothing, it has only now got a file to lead to.
-    if found is none { @keep_lock() }
-    @needs_writing = false
-  } catch e {
-    fail match e {
-      Trouble(trouble) => trouble
-      io.Error(error) => Trouble.disk(error.reason)
+    // If the name was a link to nothing, it has only now got a file to lead to, and the save isn't
+    // finished until that file is locked.
+    if found is none {
+      @known = :needs_writing(copy contents)
+      @keep_lock()
     }
-  }
+
+    @known = :written(contents)
+  })
 }
 
-// Returns the latest save, or none if it's missing, and fails if something else is in its place.
-fn SaveFile.find_own(edit self) -> List<u8>? fails Trouble {
+// Reads the file, and brings what the game knows up to date with it. Returns the latest save, or
+// none if it's missing, and fails if something else is in its place.
+fn SaveFile.reconcile(edit self) -> List<u8>? {
   path = @path
-  found = aside(() => look(path)) catch e {
-    fail match e {
-      Flaw(_) => Trouble.replaced
-      io.Error(error) => Trouble.disk(error.reason)
-    }
-  }
-
-  tried = @in_doubt.take()
-  if found is none { return none }
-  if found == tried { @latest = tried }
-  if found != @latest { fail Trouble.replaced }
+  found = aside(() => look(path)) catch Flaw(_) { fail Trouble.replaced }
+  @known.settle(found)
+  if found is some(contents) and @known.latest() != contents[..] { fail Trouble.replaced }
   found
 }
 
@@ -160,9 +189,9 @@ fn aside<R: Owned, E>(f: concurrent fn() -> R fails E) -> R fails E {
   }
 }
 
-fn game_in(found: List<u8>?, fresh: Game, same_seed: Bool) -> Game {
-  game = save_format.decode(found else return fresh)
-  if same_seed and game.seed != fresh.seed { fail Trouble.other_seed }
+fn game_in(contents: [u8], seed: u64?) -> Game {
+  game = save_format.decode(contents)
+  if seed is some(asked) and game.seed != asked { fail Trouble.other_seed }
   game
 }
 

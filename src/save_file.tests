@@ -6,19 +6,20 @@ with Fs, Disk, FileInfo, FileControl = FakeDisk.new()
 
 fn saved(day: Int) -> List<u8> { save_format.encode(game_on(day, 5)) }
 
-fn open_any(path: Path) -> SaveFile { open(path, Game.new(5), false).0 }
+fn open_file(path: Path) -> SaveFile { open(path, 5).0 }
 
 test "a missing file begins a new game, which is saved at once" {
-  (_, game) = open("a", Game.new(5), each(false, true))
+  seed: u64? = each(none, 5)
+  if seed is none { Random.below.answer_next(5) }
+  (_, game) = open("a", seed)
   expect is_same(game, Game.new(5)) and io.read("a") == saved(1)
 }
 
 test "a saved game carries on, unless another seed is asked for" {
   io.save("a", saved(2))
-  expect open("a", Game.new(6), true) fails Trouble.other_seed
+  expect open("a", 6) fails Trouble.other_seed
   expect io.list_names(".") == ["a"]
-  (seed, same_seed) = each((5, true), (6, false))
-  expect is_same(open("a", Game.new(u64(seed)), same_seed).1, game_on(2, 5))
+  expect is_same(open("a", each(none, 5)).1, game_on(2, 5))
   expect io.read("a") == saved(2)
 }
 
@@ -26,7 +27,7 @@ test "a file that's no good is left as it was, with nothing beside it" {
   good = saved(1)
   contents: List<u8> = each([], copy "hello".bytes, copy good[..good.size - 1])
   io.save("a", contents)
-  expect open_any("a") fails Trouble.flawed(_)
+  expect open_file("a") fails Trouble.flawed(_)
   expect io.read("a") == contents and io.list_names(".") == ["a"]
 }
 
@@ -34,37 +35,37 @@ test "a folder, a missing folder and a file that can't be read or created are re
   io.make_folders("d")
   io.save("secret", saved(1))
   Fs.denied = ["secret"]
-  expect open_any("d") fails Trouble.disk(:is_folder)
-  expect open_any("e/a") fails Trouble.disk(:missing)
-  expect open_any("secret") fails Trouble.disk(:denied)
+  expect open_file("d") fails Trouble.disk(:is_folder)
+  expect open_file("e/a") fails Trouble.disk(:missing)
+  expect open_file("secret") fails Trouble.disk(:denied)
   Fs.free_bytes = 0
-  expect open_any("d/a") fails Trouble.disk(:full)
+  expect open_file("d/a") fails Trouble.disk(:full)
   expect not io.exists("d/a")
 }
 
 test "a file is in use, by any name, until its game ends" {
   file_details.make_symlink("a", "link")
-  var first = open_any(each("a", "link"))
+  var first = open_file(each("a", "link"))
   for day in 1..=2 {
-    expect open_any("a") fails Trouble.in_use
-    expect open_any("./a") fails Trouble.in_use
-    expect open_any("link") fails Trouble.in_use
+    expect open_file("a") fails Trouble.in_use
+    expect open_file("./a") fails Trouble.in_use
+    expect open_file("link") fails Trouble.in_use
     first.write(saved(day))
   }
 
-  _ = open_any("b")
+  _ = open_file("b")
   _ = take first
-  expect open("a", Game.new(1), false).1.day == 2
+  expect open("a", none).1.day == 2
 }
 
 test "a link in the lock's place isn't followed" {
   file_details.make_symlink(each("other", "other.lock"), "a.lock")
-  expect open_any("a") fails Trouble.linked_lock
+  expect open_file("a") fails Trouble.linked_lock
   expect io.list_names(".") == ["a.lock"]
 }
 
 test "a save doesn't replace what somebody else has put there" {
-  var file = open_any("a")
+  var file = open_file("a")
   other: List<u8> = each(saved(3), copy "hello".bytes)
   io.save("a", other)
   expect file.write(saved(2)) fails Trouble.replaced
@@ -79,7 +80,7 @@ type Step = save(Day) | failing_save(Day, u8) | put(Day) | delete
 test "a save replaces an exact copy of the latest one, and nothing else" (steps: List<Step>) {
   run_as_written()  // The steps say when the disk fails.
   games = [saved(1), saved(2), saved(3)]
-  var file = open_any("a"), latest = games[0]
+  var file = open_file("a"), latest = games[0]
   for step in steps {
     if step is :put(day) { io.save("a", games[day - 1]) }
     if step is :delete { io.remove("a") }
@@ -102,17 +103,17 @@ test "a save replaces an exact copy of the latest one, and nothing else" (steps:
 
 test "a game whose folder is deleted and made again is saved there, and is still in use" {
   io.make_folders("d")
-  var file = open_any("d/a")
+  var file = open_file("d/a")
   io.remove_tree("d")
   expect file.write(saved(2)) fails Trouble.disk(:missing)
   io.make_folders("d")
   file.write(saved(2))
   expect io.read("d/a") == saved(2)
-  expect open_any("d/a") fails Trouble.in_use
+  expect open_file("d/a") fails Trouble.in_use
 }
 
 test "wherever a save fails, a whole game stays, and the next save works" {
-  var file = open_any("a")
+  var file = open_file("a")
   Fs.failing_changes = [each(0..8)]
   file.write(saved(2)) catch _ {}
   expect [saved(1), saved(2)].has(io.read("a"))
@@ -122,7 +123,7 @@ test "wherever a save fails, a whole game stays, and the next save works" {
 }
 
 test "wherever a save fails, trying it again makes it last through a power cut" {
-  var file = open_any("a")
+  var file = open_file("a")
   Fs.failing_changes = [each(0..8)]
   file.refresh(saved(2)) catch _ {}
   Fs.failing_changes = []
@@ -133,7 +134,7 @@ test "wherever a save fails, trying it again makes it last through a power cut" 
 }
 
 test "wherever the power fails in a save, a whole game stays" {
-  var file = open_any("a")
+  var file = open_file("a")
   Disk.power_loss_after = each(0..8)
   file.write(saved(2)) catch _ {}
   _ = take file

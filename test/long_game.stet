@@ -5,6 +5,7 @@ import tasks
 import extra/tui
 import /src/game { Game }
 import /src/save_file
+import /src/save_format
 
 // The morning of the hundredth day, with one tin left to mark. Every tin so far went to one door.
 fn long_game() -> Game {
@@ -23,6 +24,12 @@ fn long_game() -> Game {
   }
 
   game
+}
+
+// Puts the game where the program will find it, and lets go of the lock.
+fn save(game: Game) {
+  var (file, _) = save_file.open(".lunchtin", game.seed)
+  file.write(save_format.encode(game))
 }
 
 type Sitting { child: exec.Child, screen: tui.Pane }
@@ -61,7 +68,7 @@ fn Sitting.resumed(tins: Int) -> Sitting {
 fn Sitting.kill(take self) { _ = exec.stop(@child, :kill, 10s) }
 
 fn main() {
-  _ = save_file.open(".lunchtin", long_game(), same_seed: false)
+  save(long_game())
 
   var sitting = Sitting.resumed(399)
   sitting.press(" last\r", "400 tins are at the terminus")
