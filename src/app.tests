@@ -29,7 +29,7 @@ test "Tab does nothing in a pause, in the rush, in the evening or on payday" {
     }
 
     before = press(edit session, edit app, keys)
-    if not app.is_paused and app.game.phase is :marking(_) { return }
+    if app.mode is :playing and app.game.phase is :marking(_) { return }
     kept = app.game
     expect press(edit session, edit app, "\t") == before and is_same(app.game, kept)
   }
@@ -140,7 +140,7 @@ type Twins { apps: [App; 2], sessions: [ui.Session; 2], seen: Text = "" }
 fn Twins.new(game: Game, size: (Int, Int), edit rng: random.Rng) -> Twins {
   other = with_other_customers(game, edit rng)
   Twins {
-    apps: [App { game, is_paused: false }, App { game: other, is_paused: false }],
+    apps: [App { game, mode: :playing }, App { game: other, mode: :playing }],
     sessions: [ui.Session.new(size), ui.Session.new(size)],
   }
 }
@@ -194,7 +194,7 @@ fn play_twins(day: Int, seed: u64, size: (Int, Int)) -> Text {
   slips: List<Text> = ["0", "1", "2", "9", "b", "\r", "\x7f", "\x1b"]
   while twins.apps[0].game.phase is :sorting(current)
       and current.journeys.count(each => each.place is :at(_) | :on(_, _)) > 2 {
-    if twins.apps[0].is_paused { twins.press(" ") }
+    if twins.apps[0].mode is :paused { twins.press(" ") }
     if rng.below(3) > 0 and right_keys(twins.apps[0].game) is some(keys) {
       twins.press(keys, 100ms)
     } else {
@@ -203,7 +203,7 @@ fn play_twins(day: Int, seed: u64, size: (Int, Int)) -> Text {
     }
   }
 
-  if twins.apps[0].is_paused { twins.press(" ") }
+  if twins.apps[0].mode is :paused { twins.press(" ") }
   while twins.apps[0].game.phase is :sorting(_) {
     twins.skip(90)
     twins.press("")
