@@ -41,57 +41,92 @@ fn draft(game: Game) -> Draft {
   Draft { contents: save_format.encode(game), milestone: milestone(game) }
 }
 
-pub shared port Drafts = Outbox { offer, is_holding_up, is_due, trouble, age, next, finish }
-
-pub type Outbox {
-  latest: Draft,
-  // Of the last save that ended.
-  tried: Milestone,
-  failure: Trouble? = none,
-  // How far out of date that save may be, and the one that's under way.
-  lag: Duration = 0s,
-  next_lag: Duration = 0s,
+// This keeps the promise of two seconds. A save is due at a lag of `period`, and "Not saved" shows
+// from `patience`. A save that fails cuts the lag too, since it brings a warning of its own.
+type Lag {
+  // How far the last save that ended may be behind the screen.
+  file: Duration = 0s,
+  // What that becomes when the save that's under way ends, if the game has moved on by then.
+  after_save: Duration = 0s,
 }
 
-// For a game that's already saved.
-pub fn Outbox.new(game: Game) -> Outbox { Outbox { latest: draft(game), tried: milestone(game) } }
+type Progress =
+  | time_passed(Duration)
+  | save_began
+  | save_ended(is_current: Bool)  // whether its draft is still the game on the screen
 
-fn Outbox.offer(edit self, take offered: Draft) {
-  @latest = offered
-  if @is_due() { needed.wake_all() }
-}
+fn Lag.record(edit self, progress: Progress) {
+  match progress {
+    :time_passed(time) => {
+      was_late = @is_late()
+      @file += time
+      @after_save += time
 
-fn Outbox.is_holding_up(self) -> Bool { @latest.milestone != @tried }
-
-fn Outbox.is_due(self) -> Bool { @is_holding_up() or @lag >= period }
-
-fn Outbox.is_late(self) -> Bool { @lag >= patience }
-
-fn Outbox.trouble(self) -> Trouble? {
-  if @is_late() { :no_answer } else { @failure }
-}
-
-fn Outbox.age(edit self, time: Duration) {
-  was_late = @is_late()
-  @lag += time
-  @next_lag += time
-  if @is_due() { needed.wake_all() }
-  if @is_late() and not was_late {
-    @next_lag = @lag  // A save from before the warning isn't enough to catch up.
-    news.wake_all()
+      // A save that began before the warning isn't enough to catch up.
+      if @is_late() and not was_late { @after_save = @file }
+    }
+    // A save takes the game as it is now, so it's only as old as the time that it takes.
+    :save_began => @after_save = 0s
+    :save_ended(is_current) => @file = if is_current { 0s } else { @after_save }
   }
 }
 
-fn Outbox.next(edit self) -> Draft {
-  @next_lag = 0s
-  @latest
+fn Lag.is_late(self) -> Bool { @file >= patience }
+
+pub shared port Drafts = Outbox {
+  offer,
+  is_holding_up,
+  is_due,
+  trouble,
+  pass_time,
+  begin_save,
+  end_save,
 }
 
-fn Outbox.finish(edit self, tried: Draft, failure: Trouble?) {
-  known = (@tried, @trouble())
-  (@tried, @failure) = (tried.milestone, failure)
-  @lag = if tried == @latest { 0s } else { @next_lag }
-  if (@tried, @trouble()) != known { news.wake_all() }
+// What the screen and the task that saves have to tell each other.
+pub type Outbox {
+  on_screen: Draft,
+  // Where the game stood in the last save that ended, and why that save failed, if it did.
+  last_milestone: Milestone,
+  last_failure: Trouble? = none,
+  lag: Lag = Lag {},
+}
+
+// For a game that's already saved.
+pub fn Outbox.new(game: Game) -> Outbox {
+  Outbox { on_screen: draft(game), last_milestone: milestone(game) }
+}
+
+fn Outbox.offer(edit self, take offered: Draft) {
+  @on_screen = offered
+  if @is_due() { needed.wake_all() }
+}
+
+fn Outbox.is_holding_up(self) -> Bool { @on_screen.milestone != @last_milestone }
+
+fn Outbox.is_due(self) -> Bool { @is_holding_up() or @lag.file >= period }
+
+fn Outbox.trouble(self) -> Trouble? {
+  if @lag.is_late() { :no_answer } else { @last_failure }
+}
+
+fn Outbox.pass_time(edit self, time: Duration) {
+  was_late = @lag.is_late()
+  @lag.record(:time_passed(time))
+  if @is_due() { needed.wake_all() }
+  if @lag.is_late() and not was_late { news.wake_all() }
+}
+
+fn Outbox.begin_save(edit self) -> Draft {
+  @lag.record(:save_began)
+  @on_screen
+}
+
+fn Outbox.end_save(edit self, attempt: Draft, failure: Trouble?) {
+  known = (@last_milestone, @trouble())
+  (@last_milestone, @last_failure) = (attempt.milestone, failure)
+  @lag.record(:save_ended(attempt == @on_screen))
+  if (@last_milestone, @trouble()) != known { news.wake_all() }
 }
 
 // Call this before drawing the game. Returns why it isn't saved, if it isn't.
@@ -109,10 +144,10 @@ fn save_when_due(edit file: SaveFile) {
     _ = needed.wait_until(() => Drafts.is_due())
     if tasks.is_canceled() { return }
 
-    next = Drafts.next()
+    attempt = Drafts.begin_save()
     var failure: Trouble? = none
-    file.refresh(next.contents) catch e { failure = e }
-    Drafts.finish(next, failure)
+    file.refresh(attempt.contents) catch e { failure = e }
+    Drafts.end_save(attempt, failure)
   }
 }
 
@@ -121,7 +156,7 @@ fn keep_time() {
   while tasks.sleep(beat) is :woke {
     // After a longer gap, as for Ctrl-Z, the rush has stood still too, and the disk isn't to blame.
     now = Clock.monotonic()
-    Drafts.age(min(now - last, 2 * beat))
+    Drafts.pass_time(min(now - last, 2 * beat))
     last = now
   }
 }
