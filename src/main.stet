@@ -12,7 +12,7 @@ import extra/term_ui as ui
 import ./app { App }
 import ./autosave { Drafts, Outbox }
 import ./game { Game }
-import ./save_file { Trouble }
+import ./save_file { SaveFile, Trouble }
 import ./save_format
 
 // Apart from its lock, a file is only ever written whole, and by the one function that checks whose
@@ -54,32 +54,76 @@ const time_to_stop = 5s
 
 const ui_options = ui.Options { uses_mouse: false }
 
-// Takes over the terminal, runs `play`, and then puts the terminal back. Returns the exit code.
-fn run_on_screen(play: fn(terminal.Screen) -> ui.Ending) -> u8 {
-  (ending, received) = terminal.full_screen(time_to_stop, play) catch e {
-    return refuse_terminal("{e}")
-  }
+// Takes over the terminal, runs `play`, and then puts the terminal back. If it fails, `play`
+// hasn't run.
+fn run_on_screen<R: Plain>(play: fn(terminal.Screen) -> R) -> R {
+  (outcome, received) = terminal.full_screen(time_to_stop, play)
 
   // If a signal stopped the program, it exits by that signal once main has returned.
   if received is some(signal) { Signals.exit_with_signal(signal) }
-  match ending {
-    :quit => 0
-    :interrupted => 130  // as a shell reports Ctrl-C
-  }
+  outcome
+}
+
+table exit_code(ending: ui.Ending) -> u8 {
+  :quit        => 0
+  :interrupted => 130  // as a shell reports Ctrl-C
 }
 
 fn practise(seed: u64) -> u8 {
   claim never uses files
 
   var app = App.practice(seed)
-  run_on_screen(screen => with ScreenIo = screen.io() {
+  ending = run_on_screen(screen => with ScreenIo = screen.io() {
     ui.run(edit app, ui_options, (edit draft, edit provider) => with ui.View = edit provider {
       draft.show()
     })
-  })
+  }) catch e {
+    return refuse_terminal("{e}")
+  }
+
+  exit_code(ending)
 }
 
-// Returns the game as it was left.
+// Only fails if the file is refused, before the game takes the screen.
+fn play_saved(path: Path, seed: u64?) -> u8 {
+  // Taking the screen would show this too, but only after the save and its lock had been made.
+  if not has_terminal() {
+    save_file.check(path, seed)
+    return refuse_terminal("{terminal.NoTerminal {}}")
+  }
+
+  var (file, game) = save_file.open(path, seed)
+  (ending, unsaved) = run_on_screen(screen => {
+    (ending, left) = play_with_autosave(App.saved(game, seed), edit file, path.display(), screen)
+
+    // The terminal is still ours, so a second Ctrl-C can't cut this short.
+    (ending, save_on_leaving(edit file, left))
+  }) catch e {
+    return refuse_terminal("{e}")
+  }
+
+  trouble = unsaved else return exit_code(ending)
+  io.report(max(exit_code(ending), 1), "lunchtin: Not saved to {path}: {trouble.message()}")
+}
+
+fn has_terminal() -> Bool {
+  Terminal.is_terminal(:input) and Terminal.is_terminal(:output)
+}
+
+// Runs the screens in one task and the saving in another. Returns the game as it was left.
+fn play_with_autosave(
+  app: App,
+  edit file: SaveFile,
+  name: Str,
+  screen: terminal.Screen,
+) -> (ui.Ending, Game) {
+  (_, played) = with Drafts = Outbox.new(app.game) {
+    tasks.race(() => autosave.run(edit file), () => run_saved_view(app, name, screen))
+  }
+
+  played
+}
+
 fn run_saved_view(take app: App, name: Str, screen: terminal.Screen) -> (ui.Ending, Game) {
   options = ui.Options { ..ui_options, redraw_on: autosave.news }
   ending = with ScreenIo = screen.io() {
@@ -92,31 +136,10 @@ fn run_saved_view(take app: App, name: Str, screen: terminal.Screen) -> (ui.Endi
   (ending, app.game)
 }
 
-// Only fails if the file is refused, before the game takes the screen.
-fn play_saved(path: Path, seed: u64?) -> u8 {
-  // Taking the screen would show this too, but only after the save and its lock had been made.
-  if not (Terminal.is_terminal(:input) and Terminal.is_terminal(:output)) {
-    save_file.check(path, seed)
-    return refuse_terminal("{terminal.NoTerminal {}}")
-  }
-
-  (opened, game) = save_file.open(path, seed)
-  var file = opened, unsaved: Trouble? = none
-  exit_code = run_on_screen(screen => {
-    (_, (ending, left)) = with Drafts = Outbox.new(game) {
-      tasks.race(
-        () => autosave.run(edit file),
-        () => run_saved_view(App.saved(game, seed), path.display(), screen),
-      )
-    }
-
-    // The terminal is still ours, so a second Ctrl-C can't cut this short.
-    as_cleanup(() => file.write(save_format.encode(left))) catch e { unsaved = e }
-    ending
-  })
-
-  trouble = unsaved else return exit_code
-  io.report(max(exit_code, 1), "lunchtin: Not saved to {path}: {trouble.message()}")
+// Returns why the game isn't saved, if it isn't.
+fn save_on_leaving(edit file: SaveFile, game: Game) -> Trouble? {
+  as_cleanup(() => file.write(save_format.encode(game))) catch e { return e }
+  none
 }
 
 fn play_at_home() -> u8 {
