@@ -216,14 +216,12 @@ pub fn Game.finish_mark(edit self) {
   @clear_input()
 }
 
-// The tins, the boards, the day, who's at the door and all that's still to be drawn by lot are as
-// they were.
 spec fn has_only_typed(before: Game, after: Game) -> Bool {
-  after.roster == before.roster and has_only_marked(before, after)
+  after.roster == before.roster and has_not_moved_on(before, after)
 }
 
-// The same, apart from the roster.
-spec fn has_only_marked(before: Game, after: Game) -> Bool {
+// The boards, the day, who's at the door and all that's still to be drawn by lot are as they were.
+spec fn has_not_moved_on(before: Game, after: Game) -> Bool {
   identical(after.rng, before.rng)
     and (after.seed, after.city, after.day) == (before.seed, before.city, before.day)
     and (after.phase, after.tallies) == (before.phase, before.tallies)
@@ -262,7 +260,7 @@ pub fn Game.finish_old_mark(edit self) {
 
 // Puts what's been typed on every lid that has the old mark.
 pub fn Game.finish_repaint(edit self) {
-  claim has_only_marked(old self, self)
+  claim has_not_moved_on(old self, self)
 
   // Any mark that isn't taken is accepted, and I'm back where I was.
   claim if old @repaint is some(was) and was.old_mark is some(old_mark) {
@@ -280,7 +278,7 @@ pub fn Game.finish_repaint(edit self) {
   new_mark = Mark.of(@typed) else return @refuse(:lid_blank)
   @roster.repaint(old_mark, new_mark) catch _ { return @refuse(:mark_taken) }
 
-  @typed = leave(edit @repaint)
+  @typed = end_repaint(edit @repaint)
   @refusal = none
   @repainted = Repainted { old_mark, new_mark }
 }
@@ -295,12 +293,12 @@ pub fn Game.give_up_repaint(edit self) {
   claim has_only_typed(old self, self)
   claim old @repaint is some(was) and @repaint is none and @typed == was.set_aside
 
-  @typed = leave(edit @repaint)
+  @typed = end_repaint(edit @repaint)
   @clear_messages()
 }
 
-// Ends the repaint, and returns what it had set aside.
-fn leave(edit repaint: Repaint?) -> Unfinished {
+// Returns what the repaint had set aside.
+fn end_repaint(edit repaint: Repaint?) -> Unfinished {
   repaint.take()?.set_aside else panic("no repaint is under way")
 }
 

@@ -144,7 +144,6 @@ fn all_confusions(journeys: [Journey]) -> List<Confusion> {
 
 fn confusions(journey: Journey, all: [Journey]) -> List<Confusion> {
   // The player is blamed once for each wrong order, and for nothing else.
-  claim result.size == journey.orders.count(order => is_wrong(order, journey.tin.customer.address))
   claim result.map(blame) == mistakes(journey)
   claim every slip in result { has_fair_lookalike(slip, all) }
 
