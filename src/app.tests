@@ -1,7 +1,8 @@
 import random
 import extra/tui { Frame }
-import ./game { game_on, is_same, with_other_customers }
+import ./game { is_same, with_other_customers }
 import ./save_format
+import /test/autoplay { game_on, wait_for_bell }
 
 const start_rush = " a\rb\rc\rd\r "
 
@@ -24,9 +25,7 @@ test "it opens with the instructions, in full" {
 test "Tab does nothing in a pause, in the rush, in the evening or on payday" {
   var app = App { game: game_on(each(1, 6), 5) }, session = ui.Session.new((80, 24))
   for keys in ["", start_rush + "b", "\x1b", " ", "", " "] {
-    if keys.is_empty() {
-      while app.game.phase is :sorting(_) { app.game.tick() }
-    }
+    if keys.is_empty() { wait_for_bell(edit app.game) }
 
     before = press(edit session, edit app, keys)
     if app.mode is :playing and app.game.phase is :marking(_) { return }
@@ -241,9 +240,7 @@ test "a failed save is shown in every part of the day, and on a terminal that's 
     ("", "Evening report"),
     (" ", "Payday"),
   ] {
-    if keys.is_empty() {
-      while app.game.phase is :sorting(_) { app.game.tick() }
-    }
+    if keys.is_empty() { wait_for_bell(edit app.game) }
 
     screen = press(edit session, edit app, keys)
     expect screen.contains(cue) and screen.contains("Not saved")

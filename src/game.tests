@@ -1,24 +1,6 @@
 // Games for the other modules' tests, and tests of reading a game back.
 import ./address { Address, Floor }
-
-// A game on the morning of this day, whose earlier tins have serial numbers and were never sorted.
-pub fn game_on(day: Int, seed: u64) -> Game {
-  var game = Game.new(seed)
-  while game.day < day {
-    match game.phase {
-      :marking(_) => {
-        for char in "#{game.roster.tins.size}".chars { game.paint(char) }
-        game.finish_mark()
-      }
-      :ready => game.start_rush()
-      :sorting(_) => game.tick()
-      :evening(_) => game.end_day()
-      :payday => game.start_week()
-    }
-  }
-
-  game
-}
+import /test/autoplay { game_on, mark_tin, type_in, wait_for_bell }
 
 // The same game, except that each marked tin is for somebody else, anywhere in the city.
 pub fn with_other_customers(game: Game, edit rng: random.Rng) -> Game {
@@ -70,7 +52,7 @@ fn blunder_in_repaint(edit game: Game, edit rng: random.Rng) {
     2 => game.paint(Char("abcdef12 ".bytes[rng.below(9)]))
     3 | 4 => if rng.choice(game.roster.tins) is some(tin) {
       game.typed.clear()
-      game.type_in(copy tin.mark)
+      type_in(edit game, copy tin.mark)
     }
     else => if game.repaint?.old_mark is none {
       game.finish_old_mark()
@@ -78,10 +60,6 @@ fn blunder_in_repaint(edit game: Game, edit rng: random.Rng) {
       game.finish_repaint()
     }
   }
-}
-
-fn Game.type_in(edit self, text: Str) {
-  for char in text.chars { @paint(char) }
 }
 
 fn reread(written: [u8]) -> Game? { bytes.try_decode<Game>(written) }
@@ -99,10 +77,7 @@ test "a game is read back as it was written, at every step of a day" (seed: u64,
 // A rush of seed 5's first four tins, which are marked TIN1 to TIN4.
 fn first_rush() -> Game {
   var game = Game.new(5)
-  for number in 1..=4 {
-    for char in "TIN{number}".chars { game.paint(char) }
-    game.finish_mark()
-  }
+  for number in 1..=4 { mark_tin(edit game, "TIN{number}") }
 
   game.start_rush()
   game
@@ -116,9 +91,7 @@ test "a game isn't read if two tins for different doors have one mark, or a mark
 
 test "a game isn't read if its rush or its report has a tin that isn't on the round" {
   var game = first_rush()
-  if each(false, true) {
-    while game.phase is :sorting(_) { game.tick() }
-  }
+  if each(false, true) { wait_for_bell(edit game) }
 
   var written = bytes.encode(game)
   at = written.find_bytes("TIN2") else panic("the mark isn't there")
@@ -134,15 +107,13 @@ test "a game that was repainted is the one that I'd have had by typing that mark
   var slipped = game_on(1 + day % 3, seed), careful = copy slipped
   repaint_after = each(0..4)
   for index, mark in ["A", "B", "C", "D"] {
-    slipped.type_in(if index == 0 { "OOPS" } else { mark })
-    slipped.finish_mark()
-    careful.type_in(mark)
-    careful.finish_mark()
+    mark_tin(edit slipped, if index == 0 { "OOPS" } else { mark })
+    mark_tin(edit careful, mark)
     if index == repaint_after {
       slipped.start_repaint()
-      slipped.type_in("oops")
+      type_in(edit slipped, "oops")
       slipped.finish_old_mark()
-      slipped.type_in("a")
+      type_in(edit slipped, "a")
       slipped.finish_repaint()
     }
   }
@@ -155,7 +126,7 @@ test "a game that was repainted is the one that I'd have had by typing that mark
 test "a game isn't read if it's repainting in a rush, or repainting a mark that's on no lid" {
   var game = game_on(2, 5)
   game.start_repaint()
-  game.type_in("#2")
+  type_in(edit game, "#2")
   game.finish_old_mark()
   var written = bytes.encode(game)
   expect reread(written) is not none

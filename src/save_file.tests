@@ -1,6 +1,7 @@
 import file_details
 import system { FakeDisk }
-import ./game { game_on, is_same }
+import ./game { is_same }
+import /test/autoplay { game_on }
 
 with Fs, Disk, FileInfo, FileControl = FakeDisk.new()
 

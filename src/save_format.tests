@@ -1,6 +1,7 @@
 import random
-import ./game { blunder, game_on, is_same }
+import ./game { blunder, is_same }
 import ./samples
+import /test/autoplay { game_on, mark_tin, type_in }
 
 fn played(seed: u64, steps: Int) -> Game {
   var game = Game.new(seed), rng = random.new(seed)
@@ -20,9 +21,8 @@ test "a file holds the game that was saved" (seed: u64, steps: u8) {
 
 test "a game that was saved before there were repaints still opens" {
   var game = Game.new(5)
-  for char in "TP2".chars { game.paint(char) }
-  game.finish_mark()
-  for char in "KS".chars { game.paint(char) }
+  mark_tin(edit game, "TP2")
+  type_in(edit game, "KS")
   expect is_same(decode(samples.save_from_before_repaints()), game)
 }
 

@@ -6,10 +6,10 @@ import server/scenarios {
   HostProcess, main_host, power_loss, read_file_bytes, remove_file, run_command, set_disk_fault,
   start_command, wait, write_file,
 }
-import ./game { game_on }
 import ./main
 import ./samples
 import ./save_format
+import /test/autoplay { game_on, number_tin, wait_for_bell }
 
 // A run of the program, and an emulator of its terminal.
 type Sitting { process: HostProcess, pane: tui.Pane, shown: Size = 0 }
@@ -542,13 +542,10 @@ fn left_on_each_screen() -> (Sitting, Text) {
     (2, "  ", "Payday"),
   )
   var saturday = game_on(6, 5)
-  while stage >= 1 and saturday.phase is :marking(_) {
-    saturday.paint(Char(u8('A' + saturday.roster.tins.size)))
-    saturday.finish_mark()
-  }
+  while stage >= 1 and saturday.phase is :marking(_) { number_tin(edit saturday) }
 
   if stage >= 2 { saturday.start_rush() }
-  while saturday.phase is :sorting(_) { saturday.tick() }
+  wait_for_bell(edit saturday)
   write_file("d/a", save_format.encode(saturday))
 
   var sitting = Sitting("--save d/a")

@@ -3,11 +3,12 @@ import bytes
 import random
 import extra/tui { Frame, Run }
 import ./address { Address, Building, Detail, Floor, Part, Station }
-import ./game { blunder, game_on }
+import ./game { blunder }
 import ./reader
 import ./roster { Mark, Roster }
 import ./samples
 import ./week { weekdays }
+import /test/autoplay { game_on, wait_for_bell }
 
 type Player { game: Game, session: ui.Session }
 
@@ -87,7 +88,7 @@ fn Player.sort_correctly(edit self) -> Text {
 fn Player.idle_days(edit self, days: Int) {
   for _ in 0..days {
     _ = @start_rush()
-    while @game.phase is :sorting(_) { @game.tick() }
+    wait_for_bell(edit @game)
     _ = @press(" ")
   }
 }
@@ -100,7 +101,7 @@ fn Player.reports_on(edit self, marks: Str) -> List<Text> {
   for morning in marks.words().list().chunks(4) {
     if @game.phase is :evening(_) { _ = @press(" ") }
     _ = @press("{morning.join("\r")}\r ")
-    while @game.phase is :sorting(_) { @game.tick() }
+    wait_for_bell(edit @game)
     screens.push(@press(""))
   }
 
@@ -687,7 +688,7 @@ test "a day goes the same way, whichever bytes the terminal sends for Enter and 
 test "keys meant for the rush don't dismiss the report when the bell rings" {
   var player = Player.new()
   _ = player.start_rush()
-  while player.game.phase is :sorting(_) { player.game.tick() }
+  wait_for_bell(edit player.game)
   expect player.press("12b\r\x7f").contains("Evening report")
 }
 

@@ -6,24 +6,21 @@ import extra/tui
 import /src/game { Game }
 import /src/save_file
 import /src/save_format
+import ./autoplay { number_tin, sorted_game_on }
 
 // The morning of the hundredth day, with one tin left to mark. Every tin so far went to one door.
 fn long_game() -> Game {
-  var game = Game.new(5)
-  while game.roster.tins.size < 399 {
-    match game.phase {
-      :marking(_) => {
-        for char in "#{game.roster.tins.size}".chars { game.paint(char) }
-        game.finish_mark()
-      }
-      :ready => game.start_rush()
-      :sorting(rush) => if rush.in_hand is none { game.tick() } else { game.type_digit('2') }
-      :evening(_) => game.end_day()
-      :payday => game.start_week()
-    }
-  }
-
+  var game = sorted_game_on(100, 5, send_by_second_line)
+  for _ in 0..3 { number_tin(edit game) }
   game
+}
+
+fn send_by_second_line(edit game: Game) {
+  if game.phase is :sorting(rush) and rush.in_hand is not none {
+    game.type_digit('2')
+  } else {
+    game.tick()
+  }
 }
 
 // Puts the game where the program will find it, and lets go of the lock.
