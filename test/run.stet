@@ -1,51 +1,14 @@
 // Plays one day of the built program, PROGRAM, on a terminal of its own and in real time.
-import exec
-import net
-import settings
-import tasks
-import extra/tui
-
-// Plays the program's output on `screen`, which is a terminal emulator, until that shows `text`.
-fn wait_for(terminal: net.Conn, edit screen: tui.Pane, text: Str) {
-  while not screen.frame(0).text().contains(text) {
-    output = tasks.limit_waits(10s, () => terminal.next()) catch _ { none }
-    _ = screen.push(output else panic("it didn't show {text}, but {screen.frame(0).text()}"))
-  }
-}
+import ./sitting { Sitting }
 
 fn main() {
-  program = settings.program("PROGRAM") else panic("PROGRAM isn't set")
-  options = exec.Start {
-    input: :terminal,
-    output: :terminal,
-    rows: 24,
-    columns: 80,
-    settings: [exec.EnvVar { name: "HOME", value: "." }],  // so that it's a new game
-    input_permit: exec.any_input(),
-  }
-
-  :started(child) = exec.start(program, options) else panic("it didn't start")
-  terminal = Exec.stream(child, :input) else panic("it has no terminal")
-  var screen = tui.Pane.new(80, 24, 0)
-  wait_for(terminal, edit screen, "LUNCH TIN")
-  terminal.add(" ".bytes)
-  wait_for(terminal, edit screen, "New customer")
-  terminal.add("kl3".bytes)
-  wait_for(terminal, edit screen, "K L 3")
-  terminal.add("\ra\rb\rc\r ".bytes)
-  for cue in ["Which train?", "Stations 4", "Lobbies 4"] {
-    wait_for(terminal, edit screen, cue)
-    terminal.add("1111".bytes)
-  }
-
-  wait_for(terminal, edit screen, "Late 0")
-  terminal.add(" ".bytes)
-  wait_for(terminal, edit screen, "Tuesday")
-  terminal.add("\x1b".bytes)
-  wait_for(terminal, edit screen, "q quit")
-  terminal.add("q".bytes)
-
-  // Read to the end, since it can't end while the terminal's buffer is full.
-  while tasks.limit_waits(10s, () => terminal.next()) is not none {}
-  if not exec.wait_for_end(child) is :exited(0) { panic("it didn't end cleanly") }
+  var sitting = Sitting()
+  sitting.press("", "LUNCH TIN")
+  sitting.press(" ", "New customer")
+  sitting.press("kl3", "K L 3")
+  sitting.press("\ra\rb\rc\r ", "Which train?")
+  for cue in ["Stations 4", "Lobbies 4", "Late 0"] { sitting.press("1111", cue) }
+  sitting.press(" ", "Tuesday")
+  sitting.press("\x1b", "q quit")
+  sitting.quit()
 }
