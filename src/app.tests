@@ -6,113 +6,125 @@ import /test/autoplay { game_on, wait_for_bell }
 
 const start_rush = " a\rb\rc\rd\r "
 
+// An app, on a terminal of its own.
+type Player { app: App, session: ui.Session }
+
+fn Player.new(take app: App, size: (Int, Int) = (80, 24)) -> Player {
+  Player { app, session: ui.Session.new(size) }
+}
+
+// Types the keys once this time has passed, and returns what's then drawn.
+fn Player.frame(edit self, keys: Str, after: Duration = 0s) -> Frame {
+  @session.advance(after)
+  @session.send_keys(keys)
+  edit app = @app
+  @session.render((edit provider) => with ui.View = edit provider { app.show() })
+}
+
 // Types the keys, lets this many tenths of a second pass, and returns the text on the screen.
-fn press(edit session: ui.Session, edit app: App, keys: Str, tenths: Int = 0) -> Text {
-  session.send_keys(keys)
-  frame = session.render((edit provider) => with ui.View = edit provider { app.show() })
-  if tenths == 0 { return frame.text() }
-  session.advance(100ms)
-  press(edit session, edit app, "", tenths - 1)
+fn Player.press(edit self, keys: Str, tenths: Int = 0) -> Text {
+  var frame = @frame(keys)
+  for _ in 0..tenths { frame = @frame("", after: 100ms) }
+  frame.text()
 }
 
 test "it opens with the instructions, in full" {
-  var app = App.practice(1), session = ui.Session.new((80, 24))
-  screen = press(edit session, edit app, "")
+  var player = Player(App.practice(1))
+  screen = player.press("")
   expect screen.contains("Saturday.") and not screen.contains("…")
   expect screen.contains("Tab repaints a mark.")
 }
 
 test "Tab does nothing in a pause, in the rush, in the evening or on payday" {
-  var app = App { game: game_on(each(1, 6), 5) }, session = ui.Session.new((80, 24))
+  var player = Player(App { game: game_on(each(1, 6), 5) })
   for keys in ["", start_rush + "b", "\x1b", " ", "", " "] {
-    if keys.is_empty() { wait_for_bell(edit app.game) }
+    if keys.is_empty() { wait_for_bell(edit player.app.game) }
 
-    before = press(edit session, edit app, keys)
-    if app.mode is :playing and app.game.phase is :marking(_) { return }
-    kept = app.game
-    expect press(edit session, edit app, "\t") == before and is_same(app.game, kept)
+    before = player.press(keys)
+    if player.app.mode is :playing and player.app.game.phase is :marking(_) { return }
+    kept = player.app.game
+    expect player.press("\t") == before and is_same(player.app.game, kept)
   }
 
-  expect app.game.phase is :payday
+  expect player.app.game.phase is :payday
 }
 
 test "Esc pauses a repaint, which then carries on" {
-  var app = App.practice(5), session = ui.Session.new((80, 24))
-  before = press(edit session, edit app, each(" a\rb\ta", " a\rb\ta\rc"))
-  expect before.contains("Repaint a mark")
-    and press(edit session, edit app, "\x1b").contains("q quit")
-  expect press(edit session, edit app, "\t ") == before
+  var player = Player(App.practice(5))
+  before = player.press(each(" a\rb\ta", " a\rb\ta\rc"))
+  expect before.contains("Repaint a mark") and player.press("\x1b").contains("q quit")
+  expect player.press("\t ") == before
 }
 
 test "a pause hides the tins, and stops the clock and the keys" {
-  var app = App.practice(1), session = ui.Session.new((80, 24))
-  before = press(edit session, edit app, start_rush + "1", tenths: 10)
+  var player = Player(App.practice(1))
+  before = player.press(start_rush + "1", tenths: 10)
   expect before.contains("Lunch bell in 1:21")
-  _ = press(edit session, edit app, "\x1b")
-  expect not press(edit session, edit app, "12", tenths: 50).contains("Which train?")
-  expect press(edit session, edit app, each(" ", "\x1b")) == before
+  _ = player.press("\x1b")
+  expect not player.press("12", tenths: 50).contains("Which train?")
+  expect player.press(each(" ", "\x1b")) == before
 }
 
 test "a terminal that's too small pauses the game" {
-  var app = App.practice(1), session = ui.Session.new((80, 24))
-  before = press(edit session, edit app, start_rush)
-  session.resize(each((79, 24), (80, 23), (1, 1), (0, 0)))
-  expect not press(edit session, edit app, "12", tenths: 50).contains("Which train?")
-  session.resize((80, 24))
-  expect press(edit session, edit app, "") == before
+  var player = Player(App.practice(1))
+  before = player.press(start_rush)
+  player.session.resize(each((79, 24), (80, 23), (1, 1), (0, 0)))
+  expect not player.press("12", tenths: 50).contains("Which train?")
+  player.session.resize((80, 24))
+  expect player.press("") == before
 }
 
 test "q is a mark on a lid, and only quits from a pause" {
-  var app = App.practice(1), session = ui.Session.new((80, 24))
-  expect press(edit session, edit app, " q").contains("Q · · ·") and not session.has_quit()
-  expect press(edit session, edit app, "\x1b").contains("q quit") and not session.has_quit()
-  _ = press(edit session, edit app, "q")
-  expect session.has_quit()
+  var player = Player(App.practice(1))
+  expect player.press(" q").contains("Q · · ·") and not player.session.has_quit()
+  expect player.press("\x1b").contains("q quit") and not player.session.has_quit()
+  _ = player.press("q")
+  expect player.session.has_quit()
 }
 
 test "a pause says how far the game has got, and still has the instructions in full" {
   (day, expected) = each((1, "Monday, week 1, with 0 tins"), (9, "Wednesday, week 2, with 32 tins"))
-  var app = App { game: game_on(day, 1) }, session = ui.Session.new((80, 24))
-  screen = press(edit session, edit app, "")
+  var player = Player(App { game: game_on(day, 1) })
+  screen = player.press("")
   expect screen.contains(expected) and screen.contains("Saturday.") and not screen.contains("…")
 }
 
 // Marks one tin, pauses and presses n.
-fn ask_to_give_up(edit session: ui.Session, edit app: App) {
-  _ = press(edit session, edit app, " a\r\x1b")
-  expect press(edit session, edit app, each("n", "N")).contains("Give up this game")
+fn Player.ask_to_give_up(edit self) {
+  _ = @press(" a\r\x1b")
+  expect @press(each("n", "N")).contains("Give up this game")
 }
 
 test "any key but y keeps the game, and only returns to the pause" {
-  var app = App.practice(1), session = ui.Session.new((80, 24))
-  ask_to_give_up(edit session, edit app)
-  kept = app.game
+  var player = Player(App.practice(1))
+  player.ask_to_give_up()
+  kept = player.app.game
   key = each("q", "n", " ", "Y", "é", "\r", "\t", "\x7f", "\x1b", "\x1b[A", "\x1by", "\x19")
-  screen = press(edit session, edit app, key)
+  screen = player.press(key)
   expect screen.contains("with 1 tin marked") and screen.contains("q quit")
-  expect press(edit session, edit app, "y") == screen
-  expect is_same(app.game, kept) and not session.has_quit()
+  expect player.press("y") == screen
+  expect is_same(player.app.game, kept) and not player.session.has_quit()
 }
 
 test "y starts the chosen seed's game again, paused" {
-  var app = App.practice(5), session = ui.Session.new((80, 24))
-  ask_to_give_up(edit session, edit app)
-  screen = press(edit session, edit app, "y")
+  var player = Player(App.practice(5))
+  player.ask_to_give_up()
+  screen = player.press("y")
   expect screen.contains("Monday, week 1, with 0 tins") and screen.contains("q quit")
-  expect is_same(app.game, Game.new(5))
+  expect is_same(player.app.game, Game.new(5))
 }
 
 test "with no seed chosen, y starts a game in a new city" {
-  var app = App { game: Game.new(5) }, session = ui.Session.new((80, 24))
-  ask_to_give_up(edit session, edit app)
+  var player = Player(App { game: Game.new(5) })
+  player.ask_to_give_up()
   Random.below.answer_next(77)
-  _ = press(edit session, edit app, "y")
-  expect is_same(app.game, Game.new(77))
+  _ = player.press("y")
+  expect is_same(player.app.game, Game.new(77))
 }
 
 test "n and y are marks on a lid" {
-  var app = App.practice(1), session = ui.Session.new((80, 24))
-  expect press(edit session, edit app, " ny").contains("N Y · ·")
+  var player = Player(App.practice(1))
+  expect player.press(" ny").contains("N Y · ·")
 }
 
 test "the same seed and keys give the same game, whatever the keys are" (
@@ -121,10 +133,10 @@ test "the same seed and keys give the same game, whatever the keys are" (
 ) {
   var screens = List<Text>()
   for _ in 0..2 {
-    var app = App.practice(seed), session = ui.Session.new((80, 24)), shown = ""
+    var player = Player(App.practice(seed)), shown = ""
     for (choice, char) in steps.first_items(12) {
       keys: List<Text> = [start_rush, " ", "\r", "\x7f", "\x1b", "\t", "1", "2", "b", "{char}"]
-      shown.add(press(edit session, edit app, keys[choice % keys.size], tenths: choice % 2))
+      shown.add(player.press(keys[choice % keys.size], tenths: choice % 2))
     }
 
     screens.push(shown)
@@ -133,37 +145,34 @@ test "the same seed and keys give the same game, whatever the keys are" (
   expect screens[0] == screens[1]
 }
 
-// Two games that differ only in who the marked tins are for, each on a terminal of its own.
-type Twins { apps: [App; 2], sessions: [ui.Session; 2], seen: Text = "" }
-
-fn Twins.new(game: Game, size: (Int, Int), edit rng: random.Rng) -> Twins {
-  other = with_other_customers(game, edit rng)
-  Twins {
-    apps: [App { game, mode: :playing }, App { game: other, mode: :playing }],
-    sessions: [ui.Session.new(size), ui.Session.new(size)],
-  }
-}
+// Two players who get the same keys, and have to see the same screens.
+type Twins { first: Player, second: Player, seen: List<Text> = [] }
 
 // Does the same to both, and expects the same character in the same style in every cell.
-fn Twins.press(edit self, keys: Str, time: Duration = 0s) {
-  var frames = List<Frame>()
-  for index in 0..2 {
-    edit app = @apps[index]
-    edit session = @sessions[index]
-    session.advance(time)
-    session.send_keys(keys)
-    frames.push(session.render((edit provider) => with ui.View = edit provider { app.show() }))
-  }
+fn Twins.press(edit self, keys: Str, after: Duration = 0s) {
+  (frame, other) = (@first.frame(keys, after), @second.frame(keys, after))
+  if @have_different_reports() { return }
+  expect frame.runs() == other.runs()
+  @seen.push(frame.text())
+}
 
-  if @apps.all(app => app.game.phase is :evening(_)) { return }
-  expect frames[0].runs() == frames[1].runs()
-  @seen.add(frames[0].text())
+// The evening may show that their tins were for different customers.
+fn Twins.have_different_reports(self) -> Bool {
+  (game, other) = (@first.app.game, @second.app.game)
+  game.phase is :evening(_) and other.phase is :evening(_) and game.roster != other.roster
+}
+
+fn Twins.screen(self) -> Text { @seen.last() else panic("nothing has been drawn") }
+
+fn Twins.wait(edit self, tenths: Int) {
+  for _ in 0..tenths { @press("", after: 100ms) }
 }
 
 // Lets time pass without drawing.
 fn Twins.skip(edit self, ticks: Int) {
-  for edit app in @apps {
-    for _ in 0..ticks { app.game.tick() }
+  for _ in 0..ticks {
+    @first.app.game.tick()
+    @second.app.game.tick()
   }
 }
 
@@ -176,39 +185,46 @@ fn right_keys(game: Game) -> Text? {
   "{line}\r"
 }
 
-// Plays a day for twins, mostly as suits the first one, so that the other makes many mistakes. It
-// ends with a wait for the bell. Returns the text of every screen before the evening.
-fn play_twins(day: Int, seed: u64, size: (Int, Int)) -> Text {
-  var rng = random.new(seed), twins = Twins.new(game_on(day, seed), size, edit rng)
+// Plays a day for twins whose games differ only in who the marked tins are for. It mostly suits the
+// first, so that the second makes many mistakes, and ends with a wait for the bell. Returns the
+// text of every screen before the evening.
+fn play_for_other_customers(day: Int, seed: u64, size: (Int, Int)) -> Text {
+  game = game_on(day, seed)
+  var rng = random.new(seed)
+  var twins = Twins {
+    first: Player(App { game, mode: :playing }, size),
+    second: Player(App { game: with_other_customers(game, edit rng), mode: :playing }, size),
+  }
+
   for mark in ["a", "b", "c", "d"] {
     twins.press(mark)
     twins.press("\r")
 
     // From now on, this customer's address is a secret too.
-    twins.apps[1].game = with_other_customers(twins.apps[0].game, edit rng)
+    twins.second.app.game = with_other_customers(twins.first.app.game, edit rng)
   }
 
   for keys in ["\t", "z\r", "\x7fa\r", "z", "\r"] { twins.press(keys) }
   twins.press(" ")
   slips: List<Text> = ["0", "1", "2", "9", "b", "\r", "\x7f", "\x1b"]
-  while twins.apps[0].game.phase is :sorting(current)
+  while twins.first.app.game.phase is :sorting(current)
       and current.journeys.count(each => each.place is :at(_) | :on(_, _)) > 2 {
-    if twins.apps[0].mode is :paused { twins.press(" ") }
-    if rng.below(3) > 0 and right_keys(twins.apps[0].game) is some(keys) {
-      twins.press(keys, 100ms)
+    if twins.first.app.mode is :paused { twins.press(" ") }
+    if rng.below(3) > 0 and right_keys(twins.first.app.game) is some(keys) {
+      twins.press(keys, after: 100ms)
     } else {
-      twins.press(slips[rng.below(slips.size)], 100ms)
+      twins.press(slips[rng.below(slips.size)], after: 100ms)
       twins.skip(rng.below(10))
     }
   }
 
-  if twins.apps[0].mode is :paused { twins.press(" ") }
-  while twins.apps[0].game.phase is :sorting(_) {
+  if twins.first.app.mode is :paused { twins.press(" ") }
+  while twins.first.app.game.phase is :sorting(_) {
     twins.skip(90)
     twins.press("")
   }
 
-  twins.seen
+  twins.seen.join("")
 }
 
 test "no screen before the evening depends on the address of a tin that's been marked" (
@@ -217,11 +233,11 @@ test "no screen before the evening depends on the address of a tin that's been m
   larger: (u8, u8),
 ) {
   set_time_limit(120s)
-  _ = play_twins(1 + day % 5, seed, (80 + larger.0 % 40, 24 + larger.1 % 16))
+  _ = play_for_other_customers(1 + day % 5, seed, (80 + larger.0 % 40, 24 + larger.1 % 16))
 }
 
 test "the twins are compared in the morning, in a pause, and in every state of the rush" {
-  seen = play_twins(9, 1, (80, 24))
+  seen = play_for_other_customers(9, 1, (80, 24))
   cues = [
     "Your marks", "Today's trains", "Which train?", "Which cart?", "Which floor?", "Another digit",
     "isn't on the board", "can't go back", "Catch your breath", "◂", "▸", "Lifts 1", "Doors 1",
@@ -231,8 +247,8 @@ test "the twins are compared in the morning, in a pause, and in every state of t
 }
 
 test "a failed save is shown in every part of the day, and on a terminal that's too small" {
-  var app = App.saved(game_on(6, 1), none), session = ui.Session.new((80, 24))
-  app.set_trouble("a", :replaced)
+  var player = Player(App.saved(game_on(6, 1), none))
+  player.app.set_trouble("a", :replaced)
   for (keys, cue) in [
     (" ", "New customer"),
     ("a\rb\rc\rd\r", "Today's trains"),
@@ -240,51 +256,42 @@ test "a failed save is shown in every part of the day, and on a terminal that's 
     ("", "Evening report"),
     (" ", "Payday"),
   ] {
-    if keys.is_empty() { wait_for_bell(edit app.game) }
+    if keys.is_empty() { wait_for_bell(edit player.app.game) }
 
-    screen = press(edit session, edit app, keys)
+    screen = player.press(keys)
     expect screen.contains(cue) and screen.contains("Not saved")
   }
 
-  session.resize(each((79, 24), (20, 1)))
-  expect press(edit session, edit app, "").contains("Not saved")
+  player.session.resize(each((79, 24), (20, 1)))
+  expect player.press("").contains("Not saved")
 }
 
 test "the pause has room for the longest reason and the advice, and keeps the instructions" {
-  var app = App.saved(game_on(9, 1), none), session = ui.Session.new((80, 24))
+  var player = Player(App.saved(game_on(9, 1), none))
   name = "x".repeat(37)
-  app.set_trouble(name, :disk(:not_file))
-  screen = press(edit session, edit app, "")
+  player.app.set_trouble(name, :disk(:not_file))
+  screen = player.press("")
   expect screen.contains("Not saved to {name}:") and not screen.contains("…")
   cues = ["used here.", "Moving that away", "Quitting loses", "Saturday.", "q quit"]
   expect cues.filter(cue => not screen.contains(cue)) == []
 }
 
-// One game played straight through, and the same game played with stops.
-type Rounds { apps: [App; 2], sessions: [ui.Session; 2], screen: Text = "" }
-
-// Does the same to both, and expects the same screen.
-fn Rounds.press(edit self, keys: Str, tenths: Int = 0) {
-  @screen = press(edit @sessions[0], edit @apps[0], keys, tenths)
-  expect press(edit @sessions[1], edit @apps[1], keys, tenths) == @screen
-}
-
-fn Rounds.stop_and_come_back(edit self) {
-  @apps[1] = App.saved(save_format.decode(save_format.encode(@apps[1].game)), none)
-  @sessions[1] = ui.Session.new((80, 24))
-  expect press(edit @sessions[1], edit @apps[1], "", tenths: 3).contains("q quit")
-  expect press(edit @sessions[1], edit @apps[1], " ") == @screen
+// The second twin stops and comes back, and the first plays straight on.
+fn Twins.stop_and_come_back(edit self) {
+  @second = Player(App.saved(save_format.decode(save_format.encode(@second.app.game)), none))
+  expect @second.press("", tenths: 3).contains("q quit")
+  expect @second.press(" ") == @screen()
 }
 
 // Sends the first tin by the wrong train and then back, and feeds everybody. Returns how many times
 // it stopped with a digit waiting for another.
-fn Rounds.sort_with_stops(edit self) -> Int {
+fn Twins.sort_with_stops(edit self) -> Int {
   var stops_at_digits = 0
-  @press(if right_keys(@apps[0].game) == some("1\r") { "2" } else { "1" })
-  while @apps[0].game.phase is :sorting(current) {
-    keys = right_keys(@apps[0].game) else {
+  @press(if right_keys(@first.app.game) == some("1\r") { "2" } else { "1" })
+  while @first.app.game.phase is :sorting(current) {
+    keys = right_keys(@first.app.game) else {
       @stop_and_come_back()
-      @press("", tenths: 5)
+      @wait(5)
       continue
     }
 
@@ -295,12 +302,13 @@ fn Rounds.sort_with_stops(edit self) -> Int {
     }
 
     @press(keys[..1])
-    if @screen.contains("Another digit") {
+    if @screen().contains("Another digit") {
       @stop_and_come_back()
       stops_at_digits += 1
     }
 
-    @press(keys[1..], tenths: 1)
+    @press(keys[1..])
+    @wait(1)
   }
 
   stops_at_digits
@@ -308,35 +316,31 @@ fn Rounds.sort_with_stops(edit self) -> Int {
 
 test "a week and a day go the same way, wherever I stop and come back" {
   set_time_limit(120s)
-  var rounds = Rounds {
-    apps: [App.practice(5), App.saved(Game.new(5), 5)],
-    sessions: [ui.Session.new((80, 24)), ui.Session.new((80, 24))],
-  }
-
-  rounds.press(" ")
+  var twins = Twins { first: Player(App.practice(5)), second: Player(App.saved(Game.new(5), 5)) }
+  twins.press(" ")
   for day in 1..=7 {
     for number in 0..4 {
-      rounds.press("{day}-")
-      rounds.stop_and_come_back()
-      rounds.press("{number}\r")
+      twins.press("{day}-")
+      twins.stop_and_come_back()
+      twins.press("{number}\r")
     }
 
     for keys in ["\t", "{day}", "-0\r", "R", "{day}\r"] {
-      rounds.stop_and_come_back()
-      rounds.press(keys)
+      twins.stop_and_come_back()
+      twins.press(keys)
     }
 
-    expect rounds.screen.contains("{day}-0 is now R{day}.")
-    rounds.stop_and_come_back()
-    rounds.press(" ")
-    expect (rounds.sort_with_stops() > 0) == (day >= 4)
-    expect rounds.screen.contains("Fed {4 * day} ") and rounds.screen.contains("(put right)")
-    rounds.stop_and_come_back()
-    rounds.press(" ")
+    expect twins.screen().contains("{day}-0 is now R{day}.")
+    twins.stop_and_come_back()
+    twins.press(" ")
+    expect (twins.sort_with_stops() > 0) == (day >= 4)
+    expect twins.screen().contains("Fed {4 * day} ") and twins.screen().contains("(put right)")
+    twins.stop_and_come_back()
+    twins.press(" ")
     if day == 6 {
-      expect rounds.screen.contains("You fed 84 of 84, and earned Rs 4,200.")
-      rounds.stop_and_come_back()
-      rounds.press(" ")
+      expect twins.screen().contains("You fed 84 of 84, and earned Rs 4,200.")
+      twins.stop_and_come_back()
+      twins.press(" ")
     }
   }
 }

@@ -21,10 +21,14 @@ fn add_tin(edit roster: Roster, mark: Str, door: Address) {
 
 fn report_on(tins: [Tin]) -> Report { Report.new(tins.map(tin => samples.travel(tin, []))) }
 
-// The report, in a terminal that's tall enough for all of it.
-fn screen_of(report: Report, columns: Int = 80) -> Text {
-  var session = ui.Session.new((columns, 80))
+fn draw(report: Report, edit session: ui.Session) -> Text {
   session.render((edit provider) => with ui.View = edit provider { show(report) }).text()
+}
+
+// The report, in a terminal that's tall enough for all of it.
+fn screen_of(report: Report) -> Text {
+  var session = ui.Session.new((80, 80))
+  draw(report, edit session)
 }
 
 test "each confusion is on the screen, with how that tin's day ended" {
@@ -106,9 +110,7 @@ test "every clue is whole on one line, whatever the symbols and the width" (
   for rows in [24, 22 + taller % 10, 80] {  // With a scroll bar, on the verge of one, and without.
     var session = ui.Session.new((80 + wider % 60, rows)), seen = ""
     for _ in 0..3 {
-      seen += session
-        .render((edit provider) => with ui.View = edit provider { show(report) })
-        .text()
+      seen += draw(report, edit session)
       session.send_keys("\x1b[6~")
     }
 
