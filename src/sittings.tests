@@ -6,6 +6,7 @@ import server/scenarios {
   HostProcess, main_host, power_loss, read_file_bytes, remove_file, run_command, set_disk_fault,
   start_command, wait, write_file,
 }
+import ./game { Game }
 import ./main
 import ./samples
 import ./save_format
@@ -56,22 +57,24 @@ fn refusal(arguments: Str) -> Text {
   line
 }
 
+type WayOut = q | ctrl_c | sigterm | closed_terminal
+
 test "a half-typed mark is kept, however the game is left" with scenarios {
   scenarios.run(main.main, autostart: false, () => {
     var first = Sitting("--seed 5 --save a")
     expect first.press(" ").contains("Kiran Patil")
     left = first.press("TP1\rKS")
-    match each(0..4) {
-      0 => expect first.quit() == 0
-      1 => {
+    match each(WayOut.all) {
+      :q => expect first.quit() == 0
+      :ctrl_c => {
         _ = first.press("\x03")
         expect first.exit_code() == 130
       }
-      2 => {
+      :sigterm => {
         first.process.signal(:term)
         expect first.exit_code() == 143
       }
-      else => {
+      :closed_terminal => {
         first.process.signal(:hup)
         expect first.exit_code() == 129
       }
@@ -528,55 +531,67 @@ test "a pause tells me that the save's folder has gone, and that it's back" with
   })
 }
 
-// A game in d/a that's been left for a second on each screen in turn, and what that screen says.
-fn left_on_each_screen() -> (Sitting, Text) {
-  (stage, keys, cue) = each(
-    (0, "", "q quit"),
-    (0, "n", "Give up this game"),
-    (0, " KS", "K S · ·"),
-    (0, " \t", "Repaint a mark"),
-    (0, "", "Make the terminal"),
-    (1, " ", "Today's trains"),
-    (1, "  ", "Which train?"),
-    (2, " ", "Evening report"),
-    (2, "  ", "Payday"),
-  )
-  var saturday = game_on(6, 5)
-  while stage >= 1 and saturday.phase is :marking(_) { number_tin(edit saturday) }
+type PartOfDay = morning | before_rush | evening
 
-  if stage >= 2 { saturday.start_rush() }
-  wait_for_bell(edit saturday)
-  write_file("d/a", save_format.encode(saturday))
+// Each screen, how to reach it from a game that has just been opened, and what it says.
+table Screen | saved_in: PartOfDay | keys: Str | cue: Str {
+  pause      | :morning            | ""        | "q quit"
+  question   | :morning            | "n"       | "Give up this game"
+  lid        | :morning            | " KS"     | "K S · ·"
+  repaint    | :morning            | " \t"     | "Repaint a mark"
+  too_small  | :morning            | ""        | "Make the terminal"
+  boards     | :before_rush        | " "       | "Today's trains"
+  rush       | :before_rush        | "  "      | "Which train?"
+  report     | :evening            | " "       | "Evening report"
+  payday     | :evening            | "  "      | "Payday"
+}
 
+fn saturday(part: PartOfDay) -> Game {
+  var game = game_on(6, 5)
+  if part is :morning { return game }
+
+  while game.phase is :marking(_) { number_tin(edit game) }
+  if part is :before_rush { return game }
+
+  game.start_rush()
+  wait_for_bell(edit game)
+  game
+}
+
+// A game in d/a that's been left for a second on this screen.
+fn left_on(screen: Screen) -> Sitting {
+  write_file("d/a", save_format.encode(saturday(screen.saved_in)))
   var sitting = Sitting("--save d/a")
-  if cue == "Make the terminal" { sitting.process.resize(79, 24) }
-  expect sitting.press(keys).contains(cue)
+  if screen is :too_small { sitting.process.resize(79, 24) }
+  expect sitting.press(screen.keys).contains(screen.cue)
   wait(1s)
-  (sitting, cue)
+  sitting
 }
 
 test "on any screen, a deleted save is back within two seconds, as it was" with scenarios {
   scenarios.run(main.main, autostart: false, () => {
-    (sitting, cue) = left_on_each_screen()
+    screen = each(Screen.all)
+    sitting = left_on(screen)
     deleted = contents_of("d/a")
     remove_file("d/a")
     wait(2s)
     expect not sitting.process.terminal_output().contains("Not saved")
     sitting.kill()
-    if cue != "Which train?" { expect contents_of("d/a") == deleted }
+    if screen is not :rush { expect contents_of("d/a") == deleted }
     expect opening("d/a").contains("Saturday, week 1")
   })
 }
 
 test "on any screen, a save that can't be put back is told of within two seconds" with scenarios {
   scenarios.run(main.main, autostart: false, () => {
-    var (sitting, cue) = left_on_each_screen()
+    screen = each(Screen.all)
+    var sitting = left_on(screen)
     mishap = each(Mishap.all)
     mishap.befall("d/a")
     if mishap is :full | :no_sync { remove_file("d/a") }
     wait(2s)
     for _ in 0..10 { expect sitting.press("").contains("Not saved") }
-    expect sitting.screen().contains(cue)
+    expect sitting.screen().contains(screen.cue)
   })
 }
 
