@@ -1,4 +1,4 @@
-// These tests are on the reckoning of lag. sittings.tests has those on saving as a player sees it.
+// These tests are on the reckoning of lag. sittings/ has those on saving as a player sees it.
 
 fn lag_after(history: [Progress]) -> Lag {
   var lag = Lag {}
