@@ -183,6 +183,43 @@ test "my round lists its places in order, and from the second day says which are
   expect listed(tuesday, "Floors") == "1 to 6"
 }
 
+test "README.md's first Monday goes as shown" {
+  tins = [
+    ("Kiran Patil", "TP1", "221"),
+    ("Imran Joshi", "KS1", "111"),
+    ("Cyrus Shaikh", "TS3", "213"),
+    ("Omkar Rao", "KP2", "122"),
+  ]
+  var player = Player.new(5)
+  for (customer, mark, _) in tins {
+    expect player.press("").contains("Lunch for {customer}")
+    _ = player.press("{mark}\r")
+  }
+
+  expect lid_on(player.press(" ")) == "KS1"
+  for step, question in ["Which train?", "Which cart?", "Which floor?"] {
+    for _ in tins {
+      screen = player.press("")
+      (_, _, keys) = tins.first_where(tin => tin.1 == lid_on(screen)) else panic("no such mark")
+      expect screen.contains(question)
+      _ = player.press(keys[step..step + 1])
+    }
+
+    _ = player.wait(3s)
+  }
+
+  report = player.press("").replace("\u{a0}", " ")
+  lines = [
+    "Fed 4   Wrong door 0   Late 0",
+    "None. No tin took a wrong turn.",
+    "Station     T… = Tarapada  K… = Kamalganj",
+    "Building    ·P… = Pearl Press  ·S… = Sitar House",
+    "Floor       ··3 = floor 3  ··2 = floor 2  ··1 = floor 1",
+  ]
+  expect lines.filter(line => not report.contains(line)) == []
+  expect reader.scores(report, 4) == [4, 4, 4]
+}
+
 test "a mark that's repainted before the rush gives the day that it would have from the start" {
   var player = Player.new(5), careful = Player.new(5)
   expect player.press("TP1\rKS1\rTS3\rKP9\r").contains("Tab repaints a mark")
